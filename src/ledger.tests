@@ -1,0 +1,42 @@
+const heading = "date,value,contribution,payout\n"
+
+fn date(text: Str) -> Date { Date.parse(text) else panic("a test's date is valid") }
+
+// Returns the line that's blamed, if the rows are refused.
+fn refused_line(rows: Str) -> Int? {
+  _ = read("{heading}{rows}") catch mistake { return mistake.line }
+  none
+}
+
+test "rows come in any order, and those for one date are merged" {
+  expect read("{heading}2020-02-29,,5,1\n2020-01-31,100,,\n2020-02-29,90.50,2,3.25\n") == [
+    Day { line: 3, date: date("2020-01-31"), value: 100 },
+    Day { line: 4, date: date("2020-02-29"), value: 90.50, contribution: 7, payout: 4.25 },
+  ]
+}
+
+test "a spreadsheet's export is read" {
+  expect read(
+    "\u{feff}Payout,Note, Date ,Value,Contribution\r\n3,\"a, b\",2020-01-31, 7 ,\r\n,,,,\r\n"
+  ) == [Day { line: 2, date: date("2020-01-31"), value: 7, payout: 3 }]
+}
+
+test "a misspelled column isn't taken for an empty one" {
+  expect read("date,value,contribution,payouts\n") fails Mistake {
+    line: none,
+    message: "there's no payout column (the heading needs date,value,contribution,payout)",
+  }
+}
+
+test refused_line {
+  "2020-01-31,10000000000000000,,"    => none
+  "2020-01-31,10000000000000000.01,," => 2
+  "2021-02-29,1,,"                    => 2
+  ",1,,"                              => 2
+  "2020-01-31,1.005,,"                => 2
+  "2020-01-31,1,,-1"                  => 2
+  "2020-01-31,1,ten,"                 => 2
+  "2020-01-31,1,000,,"                => 2
+  "2020-01-31,1,,\n2020-01-31,1,,"    => 3
+  "2020-01-31,,,10000000000000000\n2020-01-31,,,0.01" => 3
+}
