@@ -16,11 +16,13 @@ pub data Day {
   payout: Amount = 0,
 }
 
-// Returns the days in date order, with the rows for each date merged.
+// Returns the days in date order, with the rows for each date merged. A row with no value and no
+// payment is left out.
 pub fn read(text: Str) -> List<Day> {
   var entries = List<Day>()
   for row in sheet.rows(text, ["date", "value", "contribution", "payout"]) {
-    entries.push(read_entry(row))
+    entry = read_entry(row)
+    if entry.value is not none or entry.contribution > 0 or entry.payout > 0 { entries.push(entry) }
   }
 
   entries.sort_by(entry => entry.date)

@@ -1,6 +1,6 @@
-const heading = "date,value,contribution,payout\n"
+import ./samples { date }
 
-fn date(text: Str) -> Date { Date.parse(text) else panic("a test's date is valid") }
+const heading = "date,value,contribution,payout\n"
 
 // Returns the line that's blamed, if the rows are refused.
 fn refused_line(rows: Str) -> Int? {
@@ -39,4 +39,8 @@ test refused_line {
   "2020-01-31,1,000,,"                => 2
   "2020-01-31,1,,\n2020-01-31,1,,"    => 3
   "2020-01-31,,,10000000000000000\n2020-01-31,,,0.01" => 3
+}
+
+test "a date on which nothing happened is left out" {
+  expect read("{heading}2020-01-31,,0,\n").is_empty()
 }

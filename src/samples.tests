@@ -1,0 +1,19 @@
+// Helpers that several modules' tests share.
+import time { Date }
+import ./fund { Fund }
+import ./ledger
+
+pub fn date(text: Str) -> Date { Date.parse(text) else panic("a test's date is valid") }
+
+// Each row is "value,contribution,payout". They're dated a day apart, from 1 January 2020.
+pub fn daily_ledger(rows: [Text]) -> Text {
+  var text = "date,value,contribution,payout\n"
+  for at, row in rows {
+    day = date("2020-01-01").plus_days(at) else panic("a test's ledger is short")
+    text.add("{day},{row}\n")
+  }
+
+  text
+}
+
+pub fn daily_fund(rows: [Text]) -> Fund { fund.from_days(ledger.read(daily_ledger(rows))) }
