@@ -22,3 +22,20 @@ pub fn History.days_to_recover(self, episode: Episode) -> Int? {
 pub fn History.fall(self, episode: Episode) -> Bridge {
   fund.bridge(@fund.valuations[episode.peak], @fund.valuations[episode.low])
 }
+
+pub fn History.last(self) -> Size { @fund.valuations.size - 1 }
+
+// Where an episode's drawing stops.
+pub fn History.end(self, episode: Episode) -> Size { episode.recovery else @last() }
+
+// How far the value itself, payments and all, stood below its own peak on each date.
+pub fn History.value_depths(self) -> List<F64> {
+  var depths = List<F64>(), peak = 0
+  for valuation in @fund.valuations {
+    value = valuation.value.units
+    peak = max(peak, value)
+    depths.push(if value == peak { 0.0 } else { F64(peak - value) / F64(peak) })
+  }
+
+  depths
+}

@@ -2,16 +2,18 @@
 import cli
 import io
 import system
+import ./chart
 import ./fund
 import ./history { History }
 import ./ledger
 import ./listing
 import ./sheet { Mistake }
 
-// Shows how far a fund's investments stood below their last peak. LEDGER is a CSV file with the
-// columns date, value, contribution and payout.
+// Draws, as SVG, how far a fund's investments stood below their last peak. LEDGER is a CSV file
+// with the columns date, value, contribution and payout.
 data Options {
   ledger: cli.File,
+  list: Bool,      // list every episode as CSV instead of drawing the chart
   out: cli.File?,  // save to this file instead of printing
 }
 
@@ -48,7 +50,7 @@ fn refuse_to_overwrite(input: cli.File, out: cli.File?) {
 fn run(options: Options) {
   refuse_to_overwrite(options.ledger, options.out)
   history = History(load(options.ledger, text => fund.from_days(ledger.read(text))))
-  output = listing.render(history)
+  output = if options.list { listing.render(history) } else { chart.render(history) }
   io.save_or_print(options.out?.path(), add => add(output)) catch e {
     fail Failure { exit_code: lost_output, message: e.unquoted() }
   }

@@ -31,9 +31,18 @@ fn failure(exit_code: u8, message: Str) -> CommandResult {
 
 test "the episodes are listed, and an unfinished one has no recovery time" with scenarios {
   with_tool(() => {
-    expect run_command("fund.csv") == CommandResult { stdout: listed }
-    expect run_command("fund.csv -o list.csv") == CommandResult {}
+    expect run_command("fund.csv --list") == CommandResult { stdout: listed }
+    expect run_command("fund.csv --list -o list.csv") == CommandResult {}
     expect read_file("list.csv") == listed
+  })
+}
+
+test "the chart is printed or saved" with scenarios {
+  with_tool(() => {
+    printed = run_command("fund.csv").stdout
+    expect printed.starts_with("<svg") and printed.ends_with("</svg>\n")
+    expect run_command("fund.csv -o chart.svg") == CommandResult {}
+    expect read_file("chart.svg") == printed
   })
 }
 

@@ -19,7 +19,7 @@ expect_text() {
 }
 
 printf 'date,value,contribution,payout\n2020-01-31,100,,\n2020-02-29,70,,10\n' > fund.csv
-expect_exit 0 "$PROGRAM" fund.csv -o list.csv
+expect_exit 0 "$PROGRAM" fund.csv --list -o list.csv
 expect_text list.csv '1,2020-01-31,2020-02-29,,,20.00,-20.00,0.00,10.00,-30.00'
 
 expect_exit 2 "$PROGRAM" missing

@@ -1,0 +1,11 @@
+// Puts the whole picture together.
+import ./depth_panel
+import ./history { History }
+import ./svg { Block, Font }
+
+const title = "Pension fund underwater chart"
+
+pub fn render(history: History) -> Text {
+  heading = svg.text(svg.left, 48.0, title, Font { size: 26.0, is_bold: true })
+  svg.document(title, [Block { height: 64.0, body: heading }, depth_panel.draw(history)])
+}
