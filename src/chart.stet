@@ -2,10 +2,12 @@
 import ./depth_panel
 import ./history { History }
 import ./svg { Block, Font }
+import ./worst
 
 const title = "Pension fund underwater chart"
 
-pub fn render(history: History) -> Text {
+pub fn render(history: History, count: worst.Count) -> Text {
+  picked = worst.pick(history, count)
   heading = svg.text(svg.left, 48.0, title, Font { size: 26.0, is_bold: true })
-  svg.document(title, [Block { height: 64.0, body: heading }, depth_panel.draw(history)])
+  svg.document(title, [Block { height: 64.0, body: heading }, depth_panel.draw(history, picked)])
 }

@@ -1,25 +1,32 @@
 // The first panel: depth below the last peak, by date.
 import markup
-import ./axes
+import ./axes { Axis }
 import ./episodes { Episode }
 import ./history { History }
+import ./lanes { Extent }
 import ./plot { Plot }
 import ./svg { Block, Font, Pen, Point }
+import ./wording
+import ./worst { Ranked }
 
 const loss_color = "#7d8fa3"
 const value_color = "#f3e6c8"
 const value_pen = Pen { color: "#94762f" }
 
-pub fn draw(history: History) -> Block {
+const lane_height = 46.0
+const plot_height = 300.0
+
+// What's written above one of the worst episodes, over a bar that spans it.
+data Label { name: Text, outcome: Text, bar: Extent, words: Extent }
+
+pub fn draw(history: History, worst: [Ranked]) -> Block {
+  calendar = axes.calendar(history.date(0), history.date(history.last()))
+  labels = worst.map(ranked => label_for(ranked, history, calendar))
+  label_lanes = lanes.assign(labels.map(label => label.extent()))
+  top = 72.0 + F64(lanes.count(label_lanes)) * lane_height
   value_depths = history.value_depths()
   deepest = (value_depths + history.drawdowns.depths).max() else panic("a fund has valuations")
-  frame = Plot {
-    time: axes.calendar(history.date(0), history.date(history.last())),
-    depth: axes.depth(deepest),
-    top: 72.0,
-    bottom: 372.0,
-  }
-
+  frame = Plot { time: calendar, depth: axes.depth(deepest), top, bottom: top + plot_height }
   value_curve = trace_depths(frame, history, value_depths, 0, history.last())
   var parts: List<Html> = [
     plot.heading("Depth below the last peak"),
@@ -29,11 +36,18 @@ pub fn draw(history: History) -> Block {
   ]
 
   for episode in history.drawdowns.episodes {
-    parts.push(episode_area(frame, history, episode, loss_color))
+    color = worst.first_where(ranked => ranked.episode == episode)?.color else loss_color
+    parts.push(episode_area(frame, history, episode, color))
   }
 
   parts.push(svg.curve(value_curve, value_pen))
   parts.push(frame.waterline())
+  for at, ranked in worst {
+    low = frame.point(axes.day(history.date(ranked.episode.low)), ranked.episode.depth)
+    parts.push(labels[at].draw(frame, label_lanes[at], ranked.color))
+    parts.push(svg.dot(low, ranked.color, "white"))
+  }
+
   Block { height: frame.bottom + 44.0, body: Html.join(parts) }
 }
 
@@ -47,6 +61,33 @@ fn trace_depths(frame: Plot, history: History, depths: [F64], from: Size, to: Si
 fn episode_area(frame: Plot, history: History, episode: Episode, color: Str) -> Html {
   curve = trace_depths(frame, history, history.drawdowns.depths, episode.peak, history.end(episode))
   svg.area(frame.hang(curve), color, 0.85)
+}
+
+fn label_for(ranked: Ranked, history: History, calendar: Axis) -> Label {
+  episode = ranked.episode
+  name = "#{ranked.rank}: {wording.depth(episode.depth)}"
+  outcome = wording.outcome(history.days_to_recover(episode))
+  bar = Extent {
+    left: calendar.place(axes.day(history.date(episode.peak)), svg.left, svg.right),
+    right: calendar.place(axes.day(history.date(history.end(episode))), svg.left, svg.right),
+  }
+
+  Label { name, outcome, bar, words: lanes.around(bar.middle(), svg.text_width(outcome)) }
+}
+
+fn Label.extent(self) -> Extent {
+  Extent { left: min(@bar.left, @words.left), right: max(@bar.right, @words.right) }
+}
+
+fn Label.draw(self, frame: Plot, lane: Size, color: Str) -> Html {
+  y = frame.top - 7.0 - F64(lane) * lane_height
+  font = Font { color, anchor: :middle }
+  Html.join([
+    svg.box(@bar.left, y, @bar.right, frame.bottom, color, 0.06),
+    svg.line(@bar.left, y, @bar.right, y, Pen { color, width: 3.0 }),
+    svg.text(@words.middle(), y - 23.0, @name, Font { ..font, size: 14.0, is_bold: true }),
+    svg.text(@words.middle(), y - 8.0, @outcome, font),
+  ])
 }
 
 fn legend() -> Html {

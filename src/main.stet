@@ -8,13 +8,15 @@ import ./history { History }
 import ./ledger
 import ./listing
 import ./sheet { Mistake }
+import ./worst
 
 // Draws, as SVG, how far a fund's investments stood below their last peak. LEDGER is a CSV file
 // with the columns date, value, contribution and payout.
 data Options {
   ledger: cli.File,
-  list: Bool,      // list every episode as CSV instead of drawing the chart
-  out: cli.File?,  // save to this file instead of printing
+  worst: worst.Count = 3,  // how many episodes to label
+  list: Bool,              // list every episode as CSV instead of drawing the chart
+  out: cli.File?,          // save to this file instead of printing
 }
 
 Options is cli.Cli { ledger as "LEDGER", out as "-o --out FILE" }
@@ -50,7 +52,7 @@ fn refuse_to_overwrite(input: cli.File, out: cli.File?) {
 fn run(options: Options) {
   refuse_to_overwrite(options.ledger, options.out)
   history = History(load(options.ledger, text => fund.from_days(ledger.read(text))))
-  output = if options.list { listing.render(history) } else { chart.render(history) }
+  output = if options.list { listing.render(history) } else { chart.render(history, options.worst) }
   io.save_or_print(options.out?.path(), add => add(output)) catch e {
     fail Failure { exit_code: lost_output, message: e.unquoted() }
   }

@@ -46,6 +46,16 @@ test "the chart is printed or saved" with scenarios {
   })
 }
 
+test "--worst says how many episodes are labeled" with scenarios {
+  with_tool(() => {
+    both = run_command("fund.csv").stdout
+    expect both.contains(">#1: −20.0%<") and both.contains(">recovered in 3 months<")
+    expect both.contains(">#2: −10.0%<") and both.contains(">not yet recovered<")
+    expect not run_command("fund.csv --worst 1").stdout.contains(">#2")
+    expect run_command("fund.csv --worst 7").exit_code == 2
+  })
+}
+
 test "each failure has its message and exit code" with scenarios {
   with_tool(() => {
     write_file("bad.csv", "date,value,contribution,payout\n2020-13-01,1,,\n")

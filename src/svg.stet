@@ -1,5 +1,6 @@
 // The shapes that the chart is built from, and the page that it's laid out on.
 import markup
+import unicode
 
 // Everything is drawn between these two margins.
 pub const left = 76.0
@@ -31,6 +32,11 @@ fn coordinates(points: [Point]) -> Text {
   points.map(point => "{number(point.x)},{number(point.y)}").join(" ")
 }
 
+// A generous guess, since the viewer chooses the font.
+pub fn text_width(words: Str, font: Font = Font {}) -> F64 {
+  F64(unicode.display_width(words)) * font.size * if font.is_bold { 0.6 } else { 0.54 }
+}
+
 pub fn text(x: F64, y: F64, words: Str, font: Font = Font {}) -> Html {
   weight = if font.is_bold { 700 } else { 400 }
   """
@@ -58,6 +64,13 @@ pub fn area(points: [Point], color: Str, opacity: F64 = 1.0) -> Html {
 pub fn box(x1: F64, y1: F64, x2: F64, y2: F64, color: Str, opacity: F64 = 1.0) -> Html {
   corners = [(x1, y1), (x2, y1), (x2, y2), (x1, y2)]
   area(corners.map(((x, y)) => Point { x, y }), color, opacity)
+}
+
+pub fn dot(center: Point, fill: Str, outline: Str) -> Html {
+  """
+    <circle cx="{number(center.x)}" cy="{number(center.y)}" r="4.5" fill="{fill}" stroke="{outline}" stroke-width="1.5"/>
+
+    """
 }
 
 // Stacks the blocks down a white page.
