@@ -1,5 +1,6 @@
 // Chooses round ticks for the axes, and maps data to positions on the page.
 import time { Date }
+import ./wording
 
 pub data Tick { value: F64, label: Text }
 
@@ -39,12 +40,6 @@ fn round_step(span: Int, most_steps: Int) -> Int {
 // A date's value on a calendar axis.
 pub fn day(date: Date) -> F64 { F64(Int(date.day_number())) }
 
-const month_names = [
-  "Jan", "Feb", "Mar", "Apr", "May", "Jun", "Jul", "Aug", "Sep", "Oct", "Nov", "Dec",
-]
-
-pub fn month_and_year(date: Date) -> Text { "{month_names[date.month - 1]} {date.year}" }
-
 pub fn calendar(first: Date, last: Date) -> Axis {
   require first < last
 
@@ -62,10 +57,10 @@ pub fn calendar(first: Date, last: Date) -> Axis {
 // Returns none unless this date, `offset` days along an axis of `days`, has a tick.
 fn calendar_label(date: Date, offset: Int, days: Int) -> Text? {
   if days <= 90 {
-    if offset % round_step(days, 9) == 0 { return "{date.day} {month_and_year(date)}" }
+    if offset % round_step(days, 9) == 0 { return wording.date(date) }
   } else if days <= 4 * 365 {
     months = if days <= 365 { 1 } else if days <= 2 * 365 { 3 } else { 6 }
-    if date.day == 1 and (date.month - 1) % months == 0 { return month_and_year(date) }
+    if date.day == 1 and (date.month - 1) % months == 0 { return wording.month_and_year(date) }
   } else if date.day == 1 and date.month == 1 and date.year % round_step(days / 365, 15) == 0 {
     return "{date.year}"
   }

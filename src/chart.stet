@@ -1,5 +1,6 @@
 // Puts the whole picture together.
 import ./depth_panel
+import ./falls_table
 import ./history { History }
 import ./svg { Block, Font }
 import ./worst
@@ -9,5 +10,10 @@ const title = "Pension fund underwater chart"
 pub fn render(history: History, count: worst.Count) -> Text {
   picked = worst.pick(history, count)
   heading = svg.text(svg.left, 48.0, title, Font { size: 26.0, is_bold: true })
-  svg.document(title, [Block { height: 64.0, body: heading }, depth_panel.draw(history, picked)])
+  var blocks: List<Block> = [
+    Block { height: 64.0, body: heading },
+    depth_panel.draw(history, picked),
+  ]
+  if not picked.is_empty() { blocks.push(falls_table.draw(history, picked)) }
+  svg.document(title, blocks)
 }

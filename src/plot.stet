@@ -20,7 +20,7 @@ pub fn Plot.hang(self, curve: [Point]) -> List<Point> {
 }
 
 pub fn Plot.grid(self) -> Html {
-  pen = Pen { color: "#e1e5ea" }
+  pen = Pen { color: svg.faint }
   font = Font { size: 12.0, color: svg.muted, anchor: :end }
   var parts = List<Html>()
   for tick in @depth.ticks {

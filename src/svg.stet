@@ -9,6 +9,7 @@ const page_width = 1100
 
 pub const ink = "#1f2933"
 pub const muted = "#5f6c7b"
+pub const faint = "#e1e5ea"
 
 pub data Point { x: F64, y: F64 }
 

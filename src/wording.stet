@@ -1,4 +1,27 @@
-// Puts depths and lengths of time into short words.
+// Puts dates, depths, money and lengths of time into short words.
+import time { Date }
+import ./ledger { Money }
+
+const month_names = [
+  "Jan", "Feb", "Mar", "Apr", "May", "Jun", "Jul", "Aug", "Sep", "Oct", "Nov", "Dec",
+]
+
+pub fn month_and_year(day: Date) -> Text { "{month_names[day.month - 1]} {day.year}" }
+
+pub fn date(day: Date) -> Text { "{day.day} {month_and_year(day)}" }
+
+pub fn change(amount: Money) -> Text {
+  if amount == 0 { return "0" }
+  sign = if amount < 0 { "−" } else { "+" }
+  if amount.abs() < 1000 { return "{sign}{amount.abs()}" }
+  var scaled = F64(amount.abs())
+  for suffix in ["k", "m", "bn"] {
+    scaled /= 1000.0
+    if scaled < 999.95 { return "{sign}{scaled.to_fixed(1)}{suffix}" }
+  }
+
+  "{sign}{(scaled / 1000.0).to_fixed(1)}tn"
+}
 
 pub fn depth(share: F64) -> Text {
   if share < 0.0005 { "under 0.1%" } else { "−{(share * 100.0).to_fixed(1)}%" }
@@ -16,6 +39,15 @@ pub fn span(days: Int) -> Text {
 
 pub fn outcome(days_to_recover: Int?) -> Text {
   if days_to_recover is some(days) { "recovered in {span(days)}" } else { "not yet recovered" }
+}
+
+test change {
+  0                      => "0"
+  -999.99                => "−999.99"
+  999_949                => "+999.9k"
+  999_999                => "+1.0m"
+  -2_340_000_000         => "−2.3bn"
+  10_000_000_000_000_000 => "+10000.0tn"
 }
 
 test depth {
