@@ -67,3 +67,32 @@ fn calendar_label(date: Date, offset: Int, days: Int) -> Text? {
 
   none
 }
+
+table Unit | days: F64              | singular: Str | plural: Str {
+  day      | 1.0                    | "day"         | "days"
+  month    | wording.days_per_month | "month"       | "months"
+  year     | wording.days_per_year  | "year"        | "years"
+}
+
+// Counts days from a peak, up to a round time that's at least `days`.
+pub fn elapsed(days: Int) -> Axis {
+  require days > 0
+
+  unit = if days <= 90 { Unit.day } else if days <= 4 * 365 { Unit.month } else { Unit.year }
+  span = (F64(days) / unit.days).ceil().to_int() else panic("it's no more than the days")
+
+  // Months read best in parts of a year.
+  step = if unit is :month and span > 10 {
+    if span > 24 { 6 } else { 3 }
+  } else {
+    round_step(span, 10)
+  }
+
+  count = span.ceil_div(step)
+  ticks = List.filled_by(count + 1, at => {
+    label = if at == 0 { "Peak" } else { (at * step).with_noun(unit.singular, unit.plural) }
+    Tick { value: F64(at * step) * unit.days, label }
+  })
+
+  Axis { low: 0.0, high: F64(count * step) * unit.days, ticks }
+}

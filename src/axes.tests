@@ -25,3 +25,15 @@ test calendar_labels {
   "2019-10-31", "2020-12-31" => "Jan 2020, Apr 2020, Jul 2020, Oct 2020"
   "1989-12-31", "2021-06-30" => "1990, 1995, 2000, 2005, 2010, 2015, 2020"
 }
+
+fn elapsed_labels(days: Int) -> Text { labels(elapsed(days)) }
+
+test elapsed_labels {
+  1    => "Peak, 1 day"
+  335  => "Peak, 3 months, 6 months, 9 months, 12 months"
+  1500 => "Peak, 1 year, 2 years, 3 years, 4 years, 5 years"
+}
+
+test "an axis of elapsed time holds its last day" {
+  for days in 1..5000 { expect elapsed(days).high >= F64(days) }
+}

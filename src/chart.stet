@@ -2,6 +2,7 @@
 import ./depth_panel
 import ./falls_table
 import ./history { History }
+import ./recovery_panel
 import ./svg { Block, Font }
 import ./worst
 
@@ -14,6 +15,10 @@ pub fn render(history: History, count: worst.Count) -> Text {
     Block { height: 64.0, body: heading },
     depth_panel.draw(history, picked),
   ]
-  if not picked.is_empty() { blocks.push(falls_table.draw(history, picked)) }
+  if not picked.is_empty() {
+    blocks.push(recovery_panel.draw(history, picked))
+    blocks.push(falls_table.draw(history, picked))
+  }
+
   svg.document(title, blocks)
 }

@@ -56,6 +56,14 @@ test "--worst says how many episodes are labeled" with scenarios {
   })
 }
 
+test "the second panel gives a recovery time only to a finished episode" with scenarios {
+  with_tool(() => {
+    picture = run_command("fund.csv").stdout
+    expect picture.contains(">Fund: −20.0%, recovered in 3 months<")
+    expect picture.contains(">Fund: −10.0%, not yet recovered<")
+  })
+}
+
 test "each failure has its message and exit code" with scenarios {
   with_tool(() => {
     write_file("bad.csv", "date,value,contribution,payout\n2020-13-01,1,,\n")

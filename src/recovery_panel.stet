@@ -1,0 +1,96 @@
+// The second panel: the worst episodes, lined up from their starts.
+import markup
+import time { Date }
+import ./axes
+import ./history { History }
+import ./lanes
+import ./plot { Plot }
+import ./svg { Block, Font, Pen, Point }
+import ./track { Track }
+import ./wording
+import ./worst { Ranked }
+
+const row_height = 21.0
+const lane_height = 16.0
+const plot_height = 260.0
+
+data Course { name: Text, color: Text, start: Date, fund: Track }
+
+pub fn draw(history: History, worst: [Ranked]) -> Block {
+  require not worst.is_empty()
+
+  courses = worst.map(ranked => Course {
+    name: "#{ranked.rank}",
+    color: ranked.color,
+    start: history.date(ranked.episode.peak),
+    fund: track.of_fund(history, ranked.episode),
+  })
+
+  tracks = courses.map(course => course.fund)
+  longest = tracks.map(each => each.end().days).max() else panic("there's an episode")
+  deepest = tracks.map(each => each.depth).max() else panic("there's an episode")
+  elapsed = axes.elapsed(longest)
+
+  // Each recovery is tagged above the point where it reaches the waterline.
+  recovered = courses.filter(course => course.fund.days_to_recover is not none)
+  tags = recovered.map(course => {
+    lanes.around(elapsed.place(F64(course.fund.end().days), svg.left, svg.right), 12.0)
+  })
+
+  tag_lanes = lanes.assign(tags)
+  top = 52.0 + F64(courses.size) * row_height + F64(lanes.count(tag_lanes)) * lane_height
+  frame = Plot { time: elapsed, depth: axes.depth(deepest), top, bottom: top + plot_height }
+  var parts: List<Html> = [
+    plot.heading("The recoveries, lined up from their peaks"),
+    frame.grid(),
+    frame.waterline(),
+  ]
+
+  // The worst is drawn last, so that it's on top.
+  for at, course in reverse courses {
+    parts.push(course.key(48.0 + F64(at) * row_height))
+    parts.push(draw_track(frame, course.fund, course.pen()))
+  }
+
+  for at, course in recovered {
+    y = top - 10.0 - F64(tag_lanes[at]) * lane_height
+    parts.push(svg.text(tags[at].middle(), y, course.name, Font {
+      ..course.font(),
+      anchor: :middle,
+    }))
+  }
+
+  for course in courses {
+    if course.fund.days_to_recover is none { parts.push(course.unfinished_tag(frame)) }
+  }
+
+  Block { height: frame.bottom + 44.0, body: Html.join(parts) }
+}
+
+fn Course.pen(self) -> Pen { Pen { color: @color, width: 2.4 } }
+
+fn Course.font(self) -> Font { Font { color: @color, is_bold: true } }
+
+// The line ends in a solid dot if it recovered, and a hollow one if it didn't.
+fn draw_track(frame: Plot, track: Track, pen: Pen) -> Html {
+  curve = track.samples.map(sample => frame.point(F64(sample.days), sample.depth))
+  fill = if track.days_to_recover is none { "white" } else { pen.color }
+  Html.join([svg.curve(curve, pen), svg.dot(curve[curve.size - 1], fill, pen.color)])
+}
+
+fn Course.unfinished_tag(self, frame: Plot) -> Html {
+  end = frame.point(F64(@fund.end().days), @fund.end().depth)
+  svg.text(end.x + 9.0, end.y + 4.5, @name, @font())
+}
+
+fn Course.key(self, y: F64) -> Html {
+  fund = "Fund: {wording.depth(@fund.depth)}, {wording.outcome(@fund.days_to_recover)}"
+  Html.join([
+    svg.text(svg.left, y, "{@name} from {wording.date(@start)}", @font()),
+    key_entry(svg.left + 170.0, y, @pen(), fund),
+  ])
+}
+
+fn key_entry(x: F64, y: F64, pen: Pen, words: Str) -> Html {
+  Html.join([svg.line(x, y - 4.5, x + 24.0, y - 4.5, pen), svg.text(x + 32.0, y, words)])
+}
