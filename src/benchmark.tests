@@ -1,0 +1,90 @@
+import ./history { History }
+import ./samples { daily_fund, date }
+import ./track
+
+fn january(day: Int) -> Date { date("2020-01-{day.zero_pad(2)}") }
+
+// The levels are for the days from 1 January 2020, with 0 for a day that has no quote.
+fn daily(levels: [Int]) -> Text {
+  var text = "date,level\n"
+  for at, level in levels {
+    if level > 0 { text.add("{january(at + 1)},{level}\n") }
+  }
+
+  text
+}
+
+fn valued_on(days: [Int]) -> List<Valuation> {
+  days.map(day => Valuation { date: january(day), value: 1, paid_in: 0, paid_out: 0 })
+}
+
+// The fund is valued every day, and its episode runs from the 2nd to the 5th.
+fn compare(levels: [Int]) -> Comparison? {
+  read(daily(levels), valued_on([1, 2, 3, 4, 5, 6, 7, 8])).compare(january(2), january(5))
+}
+
+fn summary(levels: [Int]) -> Text {
+  found = compare(levels) else return "no data"
+  depths = found.track.samples.map(sample => "{sample.depth}").join(" ")
+  outcome = if found.track.days_to_recover is some(days) { "{days} days" } else { "open" }
+  "from day {found.from.day}: {depths}, {outcome}"
+}
+
+test "it's measured from the fund's peak, and not from its own" {
+  expect summary([9, 4, 8, 3, 4, 1]) == "from day 2: 0 0 0.25 0, 3 days"
+}
+
+test "it may recover before the fund, or after it" {
+  expect summary([4, 4, 2, 4, 3, 3]) == "from day 2: 0 0.5 0, 2 days"
+  expect summary([4, 4, 3, 3, 3, 2, 5, 1]) == "from day 2: 0 0.25 0.25 0.25 0.5 0, 5 days"
+}
+
+test "a bounce before its deepest fall isn't its recovery" {
+  expect summary([4, 4, 3, 4, 2, 4]) == "from day 2: 0 0.25 0 0.5 0, 4 days"
+}
+
+test "it has no recovery time if it's still down at the fund's last valuation" {
+  expect summary([4, 4, 2, 2, 2, 0, 0, 3, 9]) == "from day 2: 0 0.5 0.5 0.5 0.25, open"
+}
+
+test "it may not fall at all" {
+  expect compare([4, 4, 4, 5, 4, 1]) is some(found)
+    and not found.has_fall()
+    and found.to == january(5)
+}
+
+test "a peak with no quote uses the one before it" {
+  expect summary([4, 0, 2, 4]) == "from day 1: 0 0.5 0, 2 days"
+}
+
+test "an episode that it doesn't cover has no comparison" {
+  expect compare([0, 0, 4, 2, 4]) is none
+  expect compare([4, 4, 0, 0, 0, 4]) is none
+}
+
+test "a fall between two valuations isn't seen" {
+  benchmark = read(daily([4, 1, 3, 9, 4]), valued_on([1, 3, 5]))
+  expect benchmark.compare(january(1), january(5)) is some(found) and found.track.depth == 0.25
+}
+
+test "a bad benchmark is refused" {
+  valuations = valued_on([1, 2])
+  level = each("0", "-1", "", "inf", "NaN", "1e999")
+  expect read("date,level\n2020-01-01,{level}\n", valuations) fails Mistake { line: 2, .. }
+  expect read("{daily([1, 2])}2020-01-01,1\n", valuations) fails Mistake { line: 4, .. }
+  expect read(daily([0, 0, 1, 2]), valuations) fails Mistake { line: none, .. }
+}
+
+type Level = Int where 1 <= it <= 6
+type Levels = List<Level> where it.size <= 28
+
+test "a fund that holds the benchmark has the same tracks" (rest: Levels) {
+  var levels: List<Int> = [3, 2]
+  for level in rest { levels.push(level) }
+  history = History(daily_fund(levels.map(level => "{level},,")))
+  benchmark = read(daily(levels), history.fund.valuations)
+  for episode in history.drawdowns.episodes {
+    found = benchmark.compare(history.date(episode.peak), history.date(history.end(episode)))
+    expect found?.track == track.of_fund(history, episode)
+  }
+}
