@@ -1,4 +1,5 @@
 // Puts the whole picture together.
+import ./benchmark { Benchmark }
 import ./depth_panel
 import ./falls_table
 import ./history { History }
@@ -8,7 +9,7 @@ import ./worst
 
 const title = "Pension fund underwater chart"
 
-pub fn render(history: History, count: worst.Count) -> Text {
+pub fn render(history: History, benchmark: Benchmark?, count: worst.Count) -> Text {
   picked = worst.pick(history, count)
   heading = svg.text(svg.left, 48.0, title, Font { size: 26.0, is_bold: true })
   var blocks: List<Block> = [
@@ -16,7 +17,7 @@ pub fn render(history: History, count: worst.Count) -> Text {
     depth_panel.draw(history, picked),
   ]
   if not picked.is_empty() {
-    blocks.push(recovery_panel.draw(history, picked))
+    blocks.push(recovery_panel.draw(history, picked, benchmark))
     blocks.push(falls_table.draw(history, picked))
   }
 

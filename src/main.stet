@@ -2,6 +2,7 @@
 import cli
 import io
 import system
+import ./benchmark { Benchmark }
 import ./chart
 import ./fund
 import ./history { History }
@@ -14,12 +15,15 @@ import ./worst
 // with the columns date, value, contribution and payout.
 data Options {
   ledger: cli.File,
+  benchmark: cli.File?,    // a CSV file with the columns date and level
   worst: worst.Count = 3,  // how many episodes to label
   list: Bool,              // list every episode as CSV instead of drawing the chart
   out: cli.File?,          // save to this file instead of printing
 }
 
-Options is cli.Cli { ledger as "LEDGER", out as "-o --out FILE" }
+Options is cli.Cli {
+  ledger as "LEDGER", benchmark as "-b --benchmark FILE", out as "-o --out FILE"
+}
 
 data Failure { exit_code: u8, message: Text }
 
@@ -52,7 +56,18 @@ fn refuse_to_overwrite(input: cli.File, out: cli.File?) {
 fn run(options: Options) {
   refuse_to_overwrite(options.ledger, options.out)
   history = History(load(options.ledger, text => fund.from_days(ledger.read(text))))
-  output = if options.list { listing.render(history) } else { chart.render(history, options.worst) }
+  var supplied: Benchmark? = none
+  if options.benchmark is some(file) {
+    refuse_to_overwrite(file, options.out)
+    supplied = load(file, text => benchmark.read(text, history.fund.valuations))
+  }
+
+  output = if options.list {
+    listing.render(history)
+  } else {
+    chart.render(history, supplied, options.worst)
+  }
+
   io.save_or_print(options.out?.path(), add => add(output)) catch e {
     fail Failure { exit_code: lost_output, message: e.unquoted() }
   }

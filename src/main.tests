@@ -14,6 +14,15 @@ const fund_csv = """
   2020-06-30,1350,,
   """
 
+const benchmark_csv = """
+  date,level
+  2020-02-28,200
+  2020-03-31,150
+  2020-04-30,200
+  2020-05-31,210
+  2020-06-30,199.5
+  """
+
 const listed = """
   rank,peak,low,recovered,days_to_recover,depth_percent,investments,contributions,payouts,change_in_value
   1,2020-02-29,2020-03-31,2020-05-31,92,20.00,-180.00,0.00,20.00,-200.00
@@ -22,7 +31,12 @@ const listed = """
   """
 
 fn with_tool(scene: fn()) {
-  scenarios.run(main, autostart: false, files: [("fund.csv", fund_csv)], scene)
+  scenarios.run(
+    main,
+    autostart: false,
+    files: [("fund.csv", fund_csv), ("index.csv", benchmark_csv)],
+    scene,
+  )
 }
 
 fn failure(exit_code: u8, message: Str) -> CommandResult {
@@ -64,6 +78,19 @@ test "the second panel gives a recovery time only to a finished episode" with sc
   })
 }
 
+test "the benchmark is shown beside each episode" with scenarios {
+  with_tool(() => {
+    picture = run_command("fund.csv -b index.csv").stdout
+    expect picture.contains(">Benchmark from 28 Feb 2020: −25.0%, recovered in 2 months<")
+    expect picture.contains(">Benchmark: −5.0%, not recovered by 30 Jun 2020<")
+
+    write_file("late.csv", "date,level\n2020-05-31,1\n2020-06-30,2\n")
+    late = run_command("fund.csv -b late.csv").stdout
+    expect late.contains(">Benchmark: no data for these dates<")
+    expect late.contains(">Benchmark: no fall up to 30 Jun 2020<")
+  })
+}
+
 test "each failure has its message and exit code" with scenarios {
   with_tool(() => {
     write_file("bad.csv", "date,value,contribution,payout\n2020-13-01,1,,\n")
@@ -77,7 +104,10 @@ test "each failure has its message and exit code" with scenarios {
 test "an input is never overwritten" with scenarios {
   with_tool(() => {
     expect run_command("fund.csv -o ./fund.csv") == failure(2, "--out would overwrite fund.csv")
+    expect run_command("fund.csv -b index.csv -o index.csv")
+      == failure(2, "--out would overwrite index.csv")
     expect read_file("fund.csv") == fund_csv
+    expect read_file("index.csv") == benchmark_csv
   })
 }
 

@@ -2,6 +2,7 @@
 import markup
 import time { Date }
 import ./axes
+import ./benchmark { Benchmark, Comparison }
 import ./history { History }
 import ./lanes
 import ./plot { Plot }
@@ -14,19 +15,14 @@ const row_height = 21.0
 const lane_height = 16.0
 const plot_height = 260.0
 
-data Course { name: Text, color: Text, start: Date, fund: Track }
+data Course { name: Text, color: Text, start: Date, fund: Track, comparison: Comparison? }
 
-pub fn draw(history: History, worst: [Ranked]) -> Block {
+pub fn draw(history: History, worst: [Ranked], benchmark: Benchmark?) -> Block {
   require not worst.is_empty()
 
-  courses = worst.map(ranked => Course {
-    name: "#{ranked.rank}",
-    color: ranked.color,
-    start: history.date(ranked.episode.peak),
-    fund: track.of_fund(history, ranked.episode),
-  })
-
-  tracks = courses.map(course => course.fund)
+  courses = worst.map(ranked => course_for(ranked, history, benchmark))
+  tracks =
+    courses.map(course => course.fund) + courses.filter_map(course => course.comparison?.track)
   longest = tracks.map(each => each.end().days).max() else panic("there's an episode")
   deepest = tracks.map(each => each.depth).max() else panic("there's an episode")
   elapsed = axes.elapsed(longest)
@@ -48,7 +44,9 @@ pub fn draw(history: History, worst: [Ranked]) -> Block {
 
   // The worst is drawn last, so that it's on top.
   for at, course in reverse courses {
-    parts.push(course.key(48.0 + F64(at) * row_height))
+    y = 48.0 + F64(at) * row_height
+    parts.push(course.key(y))
+    if benchmark is not none { parts.push(course.draw_benchmark(frame, y)) }
     parts.push(draw_track(frame, course.fund, course.pen()))
   }
 
@@ -65,6 +63,18 @@ pub fn draw(history: History, worst: [Ranked]) -> Block {
   }
 
   Block { height: frame.bottom + 44.0, body: Html.join(parts) }
+}
+
+fn course_for(ranked: Ranked, history: History, benchmark: Benchmark?) -> Course {
+  start = history.date(ranked.episode.peak)
+  end = history.date(history.end(ranked.episode))
+  Course {
+    name: "#{ranked.rank}",
+    color: ranked.color,
+    start,
+    fund: track.of_fund(history, ranked.episode),
+    comparison: if benchmark is some(supplied) { supplied.compare(start, end) } else { none },
+  }
 }
 
 fn Course.pen(self) -> Pen { Pen { color: @color, width: 2.4 } }
@@ -89,6 +99,26 @@ fn Course.key(self, y: F64) -> Html {
     svg.text(svg.left, y, "{@name} from {wording.date(@start)}", @font()),
     key_entry(svg.left + 170.0, y, @pen(), fund),
   ])
+}
+
+// Draws its line in the plot, and its entry in the key at `y`.
+fn Course.draw_benchmark(self, frame: Plot, y: F64) -> Html {
+  pen = Pen { color: @color, width: 1.4, is_dashed: true }
+  x = svg.left + 480.0
+  comparison = @comparison else return key_entry(x, y, pen, "Benchmark: no data for these dates")
+  entry = key_entry(x, y, pen, describe(comparison, @start))
+  if not comparison.has_fall() { return entry }
+  Html.join([entry, draw_track(frame, comparison.track, pen)])
+}
+
+// It gives the benchmark's own dates, since they may start earlier or stop sooner than the fund's.
+fn describe(comparison: Comparison, start: Date) -> Text {
+  since = if comparison.from == start { "" } else { " from {wording.date(comparison.from)}" }
+  until = wording.date(comparison.to)
+  if not comparison.has_fall() { return "Benchmark{since}: no fall up to {until}" }
+  days = comparison.track.days_to_recover
+  outcome = if days is none { "not recovered by {until}" } else { wording.outcome(days) }
+  "Benchmark{since}: {wording.depth(comparison.track.depth)}, {outcome}"
 }
 
 fn key_entry(x: F64, y: F64, pen: Pen, words: Str) -> Html {
