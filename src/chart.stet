@@ -8,6 +8,7 @@ import ./svg { Block, Font }
 import ./worst
 
 const title = "Pension fund underwater chart"
+const estimate_note = "Some money moved between valuations, so the depths and recovery dates are estimates (Modified Dietz)."
 
 pub fn render(history: History, benchmark: Benchmark?, count: worst.Count) -> Text {
   picked = worst.pick(history, count)
@@ -21,5 +22,10 @@ pub fn render(history: History, benchmark: Benchmark?, count: worst.Count) -> Te
     blocks.push(falls_table.draw(history, picked))
   }
 
+  if history.fund.is_estimated { blocks.push(note(estimate_note)) }
   svg.document(title, blocks)
+}
+
+fn note(words: Str) -> Block {
+  Block { height: 32.0, body: svg.text(svg.left, 8.0, words, Font { color: svg.muted }) }
 }

@@ -38,3 +38,25 @@ test "a bridge splits a change in value by its cause" {
   expect bridge(valuations[1], valuations[3])
     == Bridge { investments: -26, contributions: 6, payouts: 20, change: -40 }
 }
+
+test "an estimate weights each payment by the time that was left" {
+  // The average capital is 100 + 40 * 3/4 - 20 * 1/4 = 125, so a loss of 25 is a fifth.
+  fund = daily_fund(["100,,", ",40,", ",,", ",,20", "90,,5", "99,,"], may_estimate: true)
+  expect fund.growths
+    == [Growth { before: 50000, after: 40000 }, Growth { before: 9000, after: 9900 }]
+  expect fund.is_estimated
+}
+
+test "payments alone leave an estimated index where it was" {
+  expect daily_fund(["100,,", ",,100", ",900,", "893,,7"], may_estimate: true).growths == [flat]
+}
+
+test "a fund that needs no estimate isn't marked as one" {
+  expect not daily_fund(["100,,", "90,,5"], may_estimate: true).is_estimated
+}
+
+test "even an estimate needs a valuation on each side, and some capital" {
+  expect daily_fund([",5,", "100,,", "100,,"], true) fails Mistake { line: 2, .. }
+  expect daily_fund(["100,,", "100,,", ",,5"], true) fails Mistake { line: 4, .. }
+  expect daily_fund(["100,,", ",,200", "1,,"], true) fails Mistake { line: 4, .. }
+}

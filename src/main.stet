@@ -15,10 +15,11 @@ import ./worst
 // with the columns date, value, contribution and payout.
 data Options {
   ledger: cli.File,
-  benchmark: cli.File?,    // a CSV file with the columns date and level
+  benchmark: cli.File?,  // a CSV file with the columns date and level
   worst: worst.Count = 3,  // how many episodes to label
-  list: Bool,              // list every episode as CSV instead of drawing the chart
-  out: cli.File?,          // save to this file instead of printing
+  estimate: Bool,  // allow payments between valuations, and estimate the returns around them
+  list: Bool,  // list every episode as CSV instead of drawing the chart
+  out: cli.File?,  // save to this file instead of printing
 }
 
 Options is cli.Cli {
@@ -55,7 +56,8 @@ fn refuse_to_overwrite(input: cli.File, out: cli.File?) {
 
 fn run(options: Options) {
   refuse_to_overwrite(options.ledger, options.out)
-  history = History(load(options.ledger, text => fund.from_days(ledger.read(text))))
+  loaded = load(options.ledger, text => fund.from_days(ledger.read(text), options.estimate))
+  history = History(loaded)
   var supplied: Benchmark? = none
   if options.benchmark is some(file) {
     refuse_to_overwrite(file, options.out)

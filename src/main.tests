@@ -91,6 +91,18 @@ test "the benchmark is shown beside each episode" with scenarios {
   })
 }
 
+test "a return is estimated only on request, and the chart says so" with scenarios {
+  with_tool(() => {
+    write_file("gap.csv", "{fund_csv}\n2020-03-15,,,10")
+    expect run_command("gap.csv") == failure(
+      1,
+      "gap.csv, line 8: money moved on 2020-03-15, which has no value: add one, or pass --estimate",
+    )
+    expect run_command("gap.csv --estimate").stdout.contains("are estimates")
+    expect not run_command("fund.csv --estimate").stdout.contains("are estimates")
+  })
+}
+
 test "each failure has its message and exit code" with scenarios {
   with_tool(() => {
     write_file("bad.csv", "date,value,contribution,payout\n2020-13-01,1,,\n")

@@ -16,4 +16,6 @@ pub fn daily_ledger(rows: [Text]) -> Text {
   text
 }
 
-pub fn daily_fund(rows: [Text]) -> Fund { fund.from_days(ledger.read(daily_ledger(rows))) }
+pub fn daily_fund(rows: [Text], may_estimate: Bool = false) -> Fund {
+  fund.from_days(ledger.read(daily_ledger(rows)), may_estimate)
+}
