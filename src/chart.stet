@@ -1,29 +1,52 @@
 // Puts the whole picture together.
+import markup
 import ./benchmark { Benchmark }
 import ./depth_panel
 import ./falls_table
 import ./history { History }
 import ./recovery_panel
 import ./svg { Block, Font }
+import ./wording
 import ./worst
 
-const title = "Pension fund underwater chart"
-const estimate_note = "Some money moved between valuations, so the depths and recovery dates are estimates (Modified Dietz)."
+const estimate_note = "Some money moved between valuations, so the depths and recovery dates are "
+  + "estimates (Modified Dietz)."
 
-pub fn render(history: History, benchmark: Benchmark?, count: worst.Count) -> Text {
+pub fn render(title: Str, history: History, benchmark: Benchmark?, count: worst.Count) -> Text {
   picked = worst.pick(history, count)
-  heading = svg.text(svg.left, 48.0, title, Font { size: 26.0, is_bold: true })
-  var blocks: List<Block> = [
-    Block { height: 64.0, body: heading },
-    depth_panel.draw(history, picked),
-  ]
-  if not picked.is_empty() {
+  var blocks: List<Block> = [header(title, history), depth_panel.draw(history, picked)]
+  if picked.is_empty() {
+    blocks.push(note("With no episodes, there are no recoveries to compare."))
+  } else {
     blocks.push(recovery_panel.draw(history, picked, benchmark))
     blocks.push(falls_table.draw(history, picked))
   }
 
   if history.fund.is_estimated { blocks.push(note(estimate_note)) }
   svg.document(title, blocks)
+}
+
+fn header(title: Str, history: History) -> Block {
+  // A long title is set smaller, to stay on the page.
+  full = Font { size: 26.0, is_bold: true }
+  overflow = max(svg.text_width(title, full) / (svg.right - svg.left), 1.0)
+  body = Html.join([
+    svg.text(svg.left, 48.0, title, Font { ..full, size: full.size / overflow }),
+    svg.text(svg.left, 73.0, summary(history), Font { size: 14.0, color: svg.muted }),
+  ])
+
+  Block { height: 92.0, body }
+}
+
+fn summary(history: History) -> Text {
+  dates = "{wording.date(history.date(0))} to {wording.date(history.date(history.last()))}"
+  episodes = history.drawdowns.episodes
+  latest = episodes.last() else return "{dates}. The investments never fell below a peak."
+  count = episodes.size.with_noun("episode", "episodes")
+  if latest.recovery is not none { return "{dates}. {count}, and none is unfinished." }
+  depth = wording.depth(history.drawdowns.depths[history.last()])
+  peak = wording.date(history.date(latest.peak))
+  "{dates}. {count}. The latest is unfinished, at {depth} from the peak of {peak}."
 }
 
 fn note(words: Str) -> Block {

@@ -16,6 +16,7 @@ import ./worst
 data Options {
   ledger: cli.File,
   benchmark: cli.File?,  // a CSV file with the columns date and level
+  title: Text = "Pension fund underwater chart",  // the heading
   worst: worst.Count = 3,  // how many episodes to label
   estimate: Bool,  // allow payments between valuations, and estimate the returns around them
   list: Bool,  // list every episode as CSV instead of drawing the chart
@@ -67,7 +68,7 @@ fn run(options: Options) {
   output = if options.list {
     listing.render(history)
   } else {
-    chart.render(history, supplied, options.worst)
+    chart.render(options.title, history, supplied, options.worst)
   }
 
   io.save_or_print(options.out?.path(), add => add(output)) catch e {

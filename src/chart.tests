@@ -1,0 +1,47 @@
+import ./samples { daily_fund }
+
+fn history_of(values: [Int]) -> History { History(daily_fund(values.map(value => "{value},,"))) }
+
+test "the summary says where the fund stands now" {
+  dates = "1 Jan 2020 to 3 Jan 2020"
+  expect summary(history_of([4, 4, 5])) == "{dates}. The investments never fell below a peak."
+  expect summary(history_of([4, 2, 4])) == "{dates}. 1 episode, and none is unfinished."
+  expect summary(history_of([4, 2, 3]))
+    == "{dates}. 1 episode. The latest is unfinished, at −25.0% from the peak of 1 Jan 2020."
+}
+
+test "a title can't add markup" {
+  expect render("A & <b>", history_of([1, 1]), none, 3).contains(">A &amp; &lt;b&gt;</text>")
+}
+
+// The x and y of each point in the first polygon of this color.
+fn outline(picture: Str, color: Str) -> List<Text> {
+  polygon = picture.lines()
+      .first_where(line => line.contains("fill=\"{color}\" fill-opacity=\"0.85\""))
+    else panic("the area is drawn")
+  points = polygon.split('"').get(1) else panic("it has points")
+  points.words().map(point => "{point}")
+}
+
+test "an episode's area hangs from the waterline to its depth, between its dates" {
+  // The plot is 980 wide from x = 76, and 300 high from y = 118, which here is 50%.
+  picture = render("", history_of([8, 8, 4, 6, 9]), none, 1)
+  expect outline(picture, "#c0392b")
+    == ["321.0,118.0", "566.0,418.0", "811.0,268.0", "1056.0,118.0", "1056.0,118.0", "321.0,118.0"]
+}
+
+type Value = Int where 1 <= it <= 9
+
+test "any fund is drawn, with a recovery time for just the labeled episodes that ended" (
+  rest: List<Value>,
+  count: worst.Count,
+) {
+  var values: List<Int> = [5, 5]
+  for value in rest { values.push(value) }
+  history = history_of(values)
+  picture = render("", history, none, count)
+  labeled = history.drawdowns.ranked()
+  ended = labeled.first_items(count).count(episode => episode.recovery is not none)
+  expect picture.count("recovered in") == 2 * ended  // Once in each panel.
+  expect not picture.contains("NaN") and not picture.contains("Infinity")
+}
