@@ -1,12 +1,50 @@
 // A fund together with its episodes, in the dates and money that the outputs show.
 import time { Date }
 import ./episodes { Drawdowns, Episode }
-import ./fund { Bridge, Fund }
+import ./fund { Bridge, Fund, Valuation }
+import ./performance
 
 pub type History { pub readonly fund: Fund, pub readonly drawdowns: Drawdowns }
+  // Only an investment loss starts an episode, and only an investment gain ends one.
+  claim every episode in @drawdowns.episodes { earned_into(@fund.valuations, episode.peak + 1) < 0 }
+  claim every episode in @drawdowns.episodes {
+    if episode.recovery is some(recovery) { earned_into(@fund.valuations, recovery) > 0 }
+  }
+
+// What the investments made in the period that ends on this date.
+spec fn earned_into(valuations: [Valuation], date: Int) -> Int {
+  if 0 < date < valuations.size { fund.earned(valuations[date - 1], valuations[date]) } else { 0 }
+}
+
+proof fn is_bounded_by_investments(fund: Fund, episode: Episode) {
+  require episodes.is_episode(fund.growths, episode)
+  claim earned_into(fund.valuations, episode.peak + 1) < 0
+  claim if episode.recovery is some(recovery) { earned_into(fund.valuations, recovery) > 0 }
+
+  performance.follows_growth(fund.growths, episode.peak)
+  if episode.recovery is some(recovery) {
+    prove performance.is_lower(fund.growths, recovery - 1, episode.peak)
+    if not performance.is_lower(fund.growths, recovery - 1, recovery) {
+      performance.order_carries(fund.growths, episode.peak, recovery, recovery - 1)
+    }
+
+    performance.follows_growth(fund.growths, recovery - 1)
+  }
+}
 
 pub fn History.new(take fund: Fund) -> History {
   drawdowns = episodes.find(fund.growths)
+  prove every episode in drawdowns.episodes {
+    earned_into(fund.valuations, episode.peak + 1) < 0
+      and if episode.recovery is some(recovery) {
+        earned_into(fund.valuations, recovery) > 0
+      } else {
+        true
+      }
+  } by {
+    is_bounded_by_investments(fund, episode)
+  }
+
   History { fund, drawdowns }
 }
 
@@ -14,6 +52,8 @@ pub fn History.date(self, position: Size) -> Date { @fund.valuations[position].d
 
 // Counts from the peak.
 pub fn History.days_to_recover(self, episode: Episode) -> Int? {
+  claim (result is none) == (episode.recovery is none)
+
   recovery = try episode.recovery
   time.days_between(@date(episode.peak), @date(recovery))
 }
