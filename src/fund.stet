@@ -117,19 +117,10 @@ pub fn from_days(days: [Day], may_estimate: Bool = false) -> Fund {
   var valuations: List<Valuation> = [opening], growths = List<Growth>()
   var opened_at: Size = 0, paid_in: Amount = 0, paid_out: Amount = 0
   for at in 1..days.size {
-    invariant opened_at < at and records(opening, days, opened_at)
     invariant paid_in.units == days[1..at].sum(day => day.contribution.units)
     invariant paid_out.units == days[1..at].sum(day => day.payout.units)
     invariant valuations.size == growths.size + 1 and valuations[growths.size] == opening
-    invariant valuations.size == days[..at].count(day => day.value is not none)
     invariant valuations.size <= opened_at + 1 and (may_estimate or valuations.size == at)
-    invariant every valuation in valuations {
-      any k in 0..days.size { records(valuation, days, k) }
-    }
-
-    invariant every i, growth in growths {
-      follows_investments(growth, valuations[i], valuations[i + 1])
-    }
 
     invariant every i, growth in growths {
       valuations.size < opened_at + 1 or is_exact(growth, valuations[i], valuations[i + 1])

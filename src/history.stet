@@ -23,7 +23,6 @@ proof fn is_bounded_by_investments(fund: Fund, episode: Episode) {
 
   performance.follows_growth(fund.growths, episode.peak)
   if episode.recovery is some(recovery) {
-    prove performance.is_lower(fund.growths, recovery - 1, episode.peak)
     if not performance.is_lower(fund.growths, recovery - 1, recovery) {
       performance.order_carries(fund.growths, episode.peak, recovery, recovery - 1)
     }

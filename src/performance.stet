@@ -91,9 +91,6 @@ pub fn standings(growths: [Growth]) -> List<Standing> {
     invariant found.size == at + 1 and found[at].peak == peak
     invariant numerator(growths, peak) > 0 and share.measures(growths, peak, at)
     invariant every date, standing in found { is_last_peak(growths, standing.peak, date) }
-    invariant every date in 1..found.size {
-      found[date].peak == date or found[date].peak == found[date - 1].peak
-    }
 
     share = share.times(growth)
     prove share.measures(growths, peak, at + 1)
