@@ -40,7 +40,11 @@ pub fn draw(history: History, worst: [Ranked]) -> Block {
     parts.push(episode_area(frame, history, episode, color))
   }
 
-  parts.push(svg.curve(value_curve, value_pen))
+  // With several points to a pixel, a full-width line would blot out the areas.
+  is_dense = value_curve.size > 2000
+  parts.push(
+    svg.curve(value_curve, if is_dense { Pen { ..value_pen, width: 0.3 } } else { value_pen })
+  )
   parts.push(frame.waterline())
   for at, ranked in worst {
     low = frame.point(axes.day(history.date(ranked.episode.low)), ranked.episode.depth)

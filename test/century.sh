@@ -1,0 +1,22 @@
+#!/bin/sh
+# The slowest kind of ledger: a century of daily valuations that are all in one episode, so that
+# the exact fraction never starts again. It regains its peak, to the penny, on the last day.
+set -eu
+
+awk 'BEGIN {
+  print "date,value,contribution,payout"
+  print "1925-12-31,900000000.01,,"
+  for (year = 1926; year <= 2025; year++)
+    for (month = 1; month <= 12; month++)
+      for (day = 1; day <= 28; day++)
+        printf "%d-%02d-%02d,%d,,\n", year, month, day, 600000000 + (++n * 7919) % 1000003
+  print "2025-12-30,900000000.00,,"
+  print "2025-12-31,800000000.01,,100000000"
+}' > fund.csv
+
+"$PROGRAM" fund.csv --list > list.csv
+test "$(wc -l < list.csv)" -eq 2
+grep -q '^1,1925-12-31,[-0-9]*,2025-12-31,36525,33.33,' list.csv
+
+"$PROGRAM" fund.csv -o chart.svg
+grep -q 'recovered in 100.0 years' chart.svg
