@@ -17,3 +17,23 @@
 5. A fall in value is fully accounted for by investments, contributions and payouts.
 6. A ledger that can't give true returns is refused, with the line at fault. Nothing is guessed
    unless I ask.
+
+## Other rules
+- An amount is from 0 to 10^16, with at most two decimals, and so are the totals paid in and out.
+- Payments on one date are added up, but two values or two benchmark levels for a date are refused.
+- Payments before the first valuation or after the last are refused, even with `--estimate`. Those
+  on the first valuation's date are taken to be in its value already.
+- A gain on an empty fund is refused, and so is a loss of more than there was.
+- After a total loss the index stays at zero, whatever is paid in later.
+- Headings can be in any order or case, and other columns are ignored.
+- If the index stays level at a peak, the episode starts on the last of those dates. The date that
+  ends one episode can be the peak of the next.
+- The worst episode is the deepest. The earlier wins a tie, both between episodes and between lows.
+- The benchmark is read at its latest level as of each valuation, so both are seen equally often.
+  If it has no level for a peak's own date, the chart names the earlier date that it used.
+- The benchmark's recovery is its first return to its starting level after its deepest fall, which
+  may come after the fund's. Above that level it's drawn on the waterline, and if it never fell it
+  has no line. An episode that it doesn't cover says "no data".
+- A benchmark that doesn't cover two of the fund's valuations is refused.
+- A fund with no episodes gets the first panel alone.
+- `--out` never overwrites an input.
