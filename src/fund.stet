@@ -18,6 +18,9 @@ pub type Fund {
   pub readonly is_estimated: Bool,  // Money moved on a day with no valuation.
 }
   claim @valuations.size == @growths.size + 1
+  claim every i in 0..@growths.size {
+    @valuations[i].date.day_number() < @valuations[i + 1].date.day_number()
+  }
   claim every i, growth in @growths {
     follows_investments(growth, @valuations[i], @valuations[i + 1])
   }
