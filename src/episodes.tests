@@ -1,3 +1,4 @@
+import ./market { Close, Closes, Market }
 import ./samples { daily_fund }
 
 fn of_values(values: [Int]) -> Drawdowns {
@@ -40,41 +41,18 @@ test "the deepest ranks first, and the earlier of two as deep" {
     == [6, 2, 4, 0]
 }
 
-type Price = Int where 1 <= it <= 6
-type Units = Int where 1 <= it <= 1000
-
-// The model knows only the market's prices, and looks for each episode from scratch.
-fn model(prices: [Int]) -> List<Episode> {
-  var episodes = List<Episode>()
-  for peak in 0..prices.size - 1 {
-    top = prices[peak]
-    if prices[..peak].any(price => price > top) or prices[peak + 1] >= top { continue }
-    later = prices[peak + 1..]
-    spell = later.find_where(price => price >= top)
-    lowest = later[..(spell else later.size)].min() else panic("the next price is lower")
-    episodes.push(Episode {
-      peak,
-      low: peak + 1 + (later.find(lowest) else panic("it's one of them")),
-      recovery: if spell is some(size) { peak + 1 + size } else { none },
-      depth: F64(top - lowest) / F64(top),
-    })
-  }
-
-  episodes
+test "whatever is paid in or out, the episodes are the market's" (
+  first: Close,
+  second: Close,
+  rest: List<Close>,
+) {
+  model = Market(first, second, rest)
+  expect model.history().drawdowns.episodes == model.episodes()
 }
 
-test "whatever is paid in or out, the episodes are the market's" (
-  first: (Price, Units),
-  second: (Price, Units),
-  rest: List<(Price, Units)>,
-) {
-  var days: List<(Price, Units)> = [first, second]
-  days.extend(rest)
-  var rows = List<Text>(), held: Int = 0
-  for (price, units) in days {
-    rows.push("{price * units},{price * max(units - held, 0)},{price * max(held - units, 0)}")
-    held = units
-  }
-
-  expect find(daily_fund(rows).growths).episodes == model(days.map(day => Int(day.0)))
+test "so are the depths and the ranks" (first: Close, second: Close, rest: Closes) {
+  model = Market(first, second, rest)
+  drawdowns = model.history().drawdowns
+  expect drawdowns.depths == market.depths(model.prices())
+  expect drawdowns.ranked() == model.worst(model.closes.size)
 }
