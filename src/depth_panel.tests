@@ -1,0 +1,110 @@
+// These tests read the first panel back from the SVG, and compare it with the model of a market.
+import ./chart
+import ./market { Close, Closes, Market }
+import ./picture { Mark, Panel, Reading, Scales, is_near, only }
+import ./worst
+
+data Drawn { model: Market, labeled: List<Episode>, panel: Panel, scales: Scales }
+
+fn Drawn.new(model: Market, count: worst.Count) -> Drawn {
+  panel = picture.panel(chart.render("", model.history(), none, count), "Depth below the last peak")
+  Drawn { model, labeled: model.worst(count), panel, scales: panel.scales(picture.read_date) }
+}
+
+fn Drawn.time(self, at: Int) -> F64 { picture.day_of(@model.date(at)) }
+
+fn Drawn.readings(self, depths: [F64], from: Int, to: Int) -> List<Reading> {
+  List.filled_by(to - from + 1, at => Reading { time: @time(from + at), depth: depths[from + at] })
+}
+
+// The outline of the area between a curve and the waterline.
+fn filled(curve: [Reading]) -> List<Reading> {
+  ends = [curve[curve.size - 1], curve[0]]
+  curve + ends.map(end => Reading { ..end, depth: 0.0 })
+}
+
+fn Drawn.areas(self) -> List<Mark> { @scales.plotted(@panel.all("polygon")) }
+
+fn Drawn.key(self, tag: Str, words: Str) -> Mark { @panel.swatch(tag, @panel.text(words)) }
+
+fn Drawn.label(self, at: Int) -> Mark { @panel.text("#{at + 1}: ") }
+
+// The value's area comes first, so that it's behind the episodes.
+fn Drawn.expect_value(self) {
+  curve = @readings(market.depths(@model.values()), 0, @model.last())
+  area = @areas()[0]
+  expect @scales.shows(area, filled(curve))
+  expect area.fill == @key("polygon", "Fall in the fund").fill and area.opacity == 1.0
+
+  stroke = @key("polyline", "Fall in the fund").stroke
+  lines = @scales.plotted(@panel.all("polyline")).filter(line => line.stroke == stroke)
+  expect @scales.shows(only(lines), curve)
+}
+
+// Every episode is filled in, in its label's color if it has one, and nothing else is.
+fn Drawn.expect_episodes(self) {
+  depths = market.depths(@model.prices())
+  areas = @areas()
+  expect areas.size == 1 + @model.episodes().size
+  for at, episode in @model.episodes() {
+    area = areas[at + 1]
+    key = @labeled.find(episode).map(rank => @label(rank)) else @key("polygon", "Investment loss")
+    expect @scales.shows(area, filled(@readings(depths, episode.peak, @model.end(episode))))
+    expect area.fill == key.fill and area.opacity > 0.5
+  }
+}
+
+// A label gives the depth and the outcome, over a bar that spans the episode. A dot marks the low.
+fn Drawn.expect_labels(self) {
+  expect @panel.marks.count(mark => mark.words.starts_with("#")) == @labeled.size
+  for at, episode in @labeled {
+    color = @label(at).fill
+    texts = @panel.all("text").filter(text => text.fill == color)
+    expect texts.map(text => text.words) == [
+      "#{at + 1}: {wording.depth(episode.depth)}",
+      wording.outcome(@model.days_to_recover(episode)),
+    ]
+
+    bar = only(@panel.all("polyline").filter(line => line.stroke == color)).spots
+    expect is_near(bar[0].x, @scales.x(@time(episode.peak)))
+    expect is_near(bar[1].x, @scales.x(@time(@model.end(episode))))
+    expect texts.all(text => bar[0].x - 80.0 < text.spot().x < bar[1].x + 80.0)
+    expect texts.all(text => bar[0].y - 30.0 < text.spot().y < bar[0].y)
+
+    dot = only(@panel.all("circle").filter(circle => circle.fill == color))
+    expect @scales.shows(dot, [Reading { time: @time(episode.low), depth: episode.depth }])
+  }
+}
+
+fn expect_drawn(model: Market, count: worst.Count) {
+  drawn = Drawn(model, count)
+  expect drawn.scales.are_even()
+  drawn.expect_value()
+  drawn.expect_episodes()
+  drawn.expect_labels()
+}
+
+test "the first panel shows the sample's value, episodes and labels" {
+  expect_drawn(market.sample(), each(1, 3, 6))
+}
+
+test "it shows those of any market" (
+  first: Close,
+  second: Close,
+  rest: Closes,
+  count: worst.Count,
+) {
+  expect_drawn(Market(first, second, rest), count)
+}
+
+test "it shows them on each kind of calendar" {
+  gap = each(market.Gap.all)
+  closes = market.sample().closes[..each(3, 6, 12)].map(close => Close { ..close, gap })
+  expect_drawn(Market { closes }, 3)
+}
+
+test "pensions alone are drawn as a fall in value, and never as a loss" {
+  model = Market(Close { price: 2, units: 100 }, Close { price: 2, units: 40 }, [])
+  drawn = Drawn(model, 3)
+  expect drawn.scales.shows(only(drawn.areas()), filled(drawn.readings([0.0, 0.6], 0, 1)))
+}
