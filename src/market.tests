@@ -19,7 +19,8 @@ pub table Gap | days: Int {
 }
 
 // One valuation, `gap` after the one before. The fund buys or sells to hold this many units.
-pub data Close { price: Price, units: Units = 1, gap: Gap = :day }
+// `level` is the benchmark's, if it's quoted that day.
+pub data Close { price: Price, units: Units = 1, gap: Gap = :day, level: Price? = none }
 
 pub type Closes = List<Close> where it.size <= 16
 

@@ -87,6 +87,11 @@ pub fn Panel.text(self, beginning: Str) -> Mark {
   only(@marks.filter(mark => mark.words.starts_with(beginning)))
 }
 
+// The texts that are level with this one, from left to right.
+pub fn Panel.row(self, text: Mark) -> List<Mark> {
+  @all("text").filter(mark => mark.spot().y == text.spot().y).sorted_by(mark => mark.spot().x)
+}
+
 // The sample of a line or a color that's just left of these words in a key.
 pub fn Panel.swatch(self, tag: Str, words: Mark) -> Mark {
   at = words.spot()
@@ -167,4 +172,15 @@ pub fn read_date(label: Str) -> F64 {
   year = words[0].to_int() else panic("it ends with a year")
   day = (words.get(2) else "1").to_int() else panic("it starts with a day")
   day_of(Date.of(year, (month else panic("it's a month")) / 3 + 1, day) else panic("it's a date"))
+}
+
+// Reads "Peak", "1 day", "3 months" or "2 years", in days.
+pub fn read_elapsed(label: Str) -> F64 {
+  (count, some(unit)) = label.cut(' ') else return 0.0
+  number(count) * match unit.trim_suffix("s") {
+    "day" => 1.0
+    "month" => 365.25 / 12.0
+    "year" => 365.25
+    else => panic("it's a unit of time")
+  }
 }
