@@ -1,3 +1,5 @@
+import ./market { Close, Closes, Market }
+import ./picture
 import ./samples { daily_fund }
 
 fn history_of(values: [Int]) -> History { History(daily_fund(values.map(value => "{value},,"))) }
@@ -44,4 +46,29 @@ test "any fund is drawn, with a recovery time for just the labeled episodes that
   ended = labeled.first_items(count).count(episode => episode.recovery is not none)
   expect picture.count("recovered in") == 2 * ended  // Once in each panel.
   expect not picture.contains("NaN") and not picture.contains("Infinity")
+}
+
+test "every mark is on the page, and each panel is below the one before" (
+  first: Close,
+  second: Close,
+  rest: Closes,
+  count: worst.Count,
+) {
+  page = render("A title", Market(first, second, rest).history(), none, count)
+  corner = picture.corner(page)
+  var floor = 0.0
+  for panel in picture.panels(page) {
+    spots = panel.marks.flat_map(mark => mark.spots)
+    expect spots.all(spot => 0.0 < spot.x < corner.x and floor < spot.y < corner.y)
+    floor = spots.map(spot => spot.y).max() else panic("a panel has marks")
+  }
+}
+
+test "the title and the summary head the page" {
+  expect picture.panels(render("Dockers", market.sample().history(), none, 3))[0].marks
+      .map(mark => mark.words)
+    == [
+      "Dockers",
+      "1 Jan 2020 to 26 Nov 2020. 4 episodes. The latest is unfinished, at −50.0% from the peak of 27 Sep 2020.",
+    ]
 }

@@ -2,9 +2,9 @@
 // alone, so it shares no arithmetic with the program, which sees only values and payments.
 import time { Date }
 import ./episodes { Episode }
-import ./fund
+import ./fund { Bridge }
 import ./history { History }
-import ./ledger
+import ./ledger { Money }
 import ./samples { date }
 
 // There are few prices, so that ties and exact recoveries are common.
@@ -139,4 +139,22 @@ pub fn Market.end(self, episode: Episode) -> Int { episode.recovery else @last()
 
 pub fn Market.days_to_recover(self, episode: Episode) -> Int? {
   episode.recovery.map(recovery => @days(episode.peak, recovery))
+}
+
+// The investments' part is the change in price on the units that were held, and not what's left
+// over.
+pub fn Market.fall(self, episode: Episode) -> Bridge {
+  var investments = 0, contributions = 0, payouts = 0
+  for at in episode.peak + 1..=episode.low {
+    investments += @closes[at - 1].units * (@price(at) - @price(at - 1))
+    contributions += @contribution(at)
+    payouts += @payout(at)
+  }
+
+  Bridge {
+    investments: Money(investments),
+    contributions: Money(contributions),
+    payouts: Money(payouts),
+    change: Money(@value(episode.low) - @value(episode.peak)),
+  }
 }
