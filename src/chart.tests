@@ -69,6 +69,7 @@ test "the title and the summary head the page" {
       .map(mark => mark.words)
     == [
       "Dockers",
-      "1 Jan 2020 to 26 Nov 2020. 4 episodes. The latest is unfinished, at −50.0% from the peak of 27 Sep 2020.",
+      "1 Jan 2020 to 26 Nov 2020. 4 episodes. "
+        + "The latest is unfinished, at −50.0% from the peak of 27 Sep 2020.",
     ]
 }

@@ -12,7 +12,7 @@ pub data Drawdowns { depths: List<F64>, episodes: List<Episode> }
 spec fn Episode.stop(self, dates: Int) -> Int { @recovery else dates }
 
 // Each episode has ended by the time that any later one starts.
-spec fn are_apart(episodes: [Episode]) -> Bool {
+pub spec fn are_apart(episodes: [Episode]) -> Bool {
   every later in 0..episodes.size {
     every earlier in 0..later {
       episodes[earlier].recovery is some(recovery) and recovery <= episodes[later].peak
@@ -31,8 +31,17 @@ pub spec fn is_episode(growths: [Growth], episode: Episode) -> Bool {
     }
 }
 
-spec fn is_covered(episodes: [Episode], date: Int, dates: Int) -> Bool {
+pub spec fn is_covered(episodes: [Episode], date: Int, dates: Int) -> Bool {
   any episode in episodes { episode.peak < date < episode.stop(dates) }
+}
+
+// Every date that's lower than an earlier one is in an episode.
+pub spec fn miss_no_loss(growths: [Growth], episodes: [Episode]) -> Bool {
+  every date in 0..growths.size + 1 {
+    every earlier in 0..date {
+      if is_lower(growths, date, earlier) { is_covered(episodes, date, growths.size + 1) }
+    }
+  }
 }
 
 // The same shape as `is_episode`, in terms of the standings alone.
@@ -46,13 +55,7 @@ spec fn is_run(standings: [Standing], episode: Episode) -> Bool {
 pub fn find(growths: [Growth]) -> Drawdowns {
   claim are_apart(result.episodes)
   claim every episode in result.episodes { is_episode(growths, episode) }
-
-  // No loss is left out.
-  claim every date in 0..growths.size + 1 {
-    every earlier in 0..date {
-      if is_lower(growths, date, earlier) { is_covered(result.episodes, date, growths.size + 1) }
-    }
-  }
+  claim miss_no_loss(growths, result.episodes)
 
   standings = performance.standings(growths)
   Drawdowns { depths: standings.map(standing => standing.depth), episodes: divide(standings) }

@@ -5,6 +5,17 @@ import ./fund { Bridge, Fund, Valuation }
 import ./performance
 
 pub type History { pub readonly fund: Fund, pub readonly drawdowns: Drawdowns }
+  claim episodes.are_apart(@drawdowns.episodes)
+  claim every episode in @drawdowns.episodes { episodes.is_episode(@fund.growths, episode) }
+  claim episodes.miss_no_loss(@fund.growths, @drawdowns.episodes)
+
+  // Whatever was paid in, no date on which the investments lost money is outside an episode.
+  claim every date in 1..@fund.valuations.size {
+    if earned_into(@fund.valuations, date) < 0 {
+      episodes.is_covered(@drawdowns.episodes, date, @fund.valuations.size)
+    }
+  }
+
   // Only an investment loss starts an episode, and only an investment gain ends one.
   claim every episode in @drawdowns.episodes { earned_into(@fund.valuations, episode.peak + 1) < 0 }
   claim every episode in @drawdowns.episodes {
@@ -32,7 +43,17 @@ proof fn is_bounded_by_investments(fund: Fund, episode: Episode) {
 }
 
 pub fn History.new(take fund: Fund) -> History {
+  claim result.fund == fund
+
   drawdowns = episodes.find(fund.growths)
+  prove every date in 1..fund.valuations.size {
+    if earned_into(fund.valuations, date) < 0 {
+      episodes.is_covered(drawdowns.episodes, date, fund.valuations.size)
+    }
+  } by {
+    performance.fall_is_a_loss(fund.growths, date - 1)
+  }
+
   prove every episode in drawdowns.episodes {
     earned_into(fund.valuations, episode.peak + 1) < 0
       and if episode.recovery is some(recovery) {
@@ -52,6 +73,10 @@ pub fn History.date(self, position: Size) -> Date { @fund.valuations[position].d
 // Counts from the peak.
 pub fn History.days_to_recover(self, episode: Episode) -> Int? {
   claim (result is none) == (episode.recovery is none)
+  claim if episode.recovery is some(recovery) and result is some(days) {
+    @fund.valuations[episode.peak].date.day_number() + days
+      == @fund.valuations[recovery].date.day_number()
+  }
 
   recovery = try episode.recovery
   time.days_between(@date(episode.peak), @date(recovery))

@@ -49,6 +49,12 @@ pub proof fn follows_growth(growths: [Growth], date: Int) {
   claim if is_lower(growths, date, date + 1) { growths[date].after > growths[date].before }
 }
 
+// A fall leaves the index below the date before, unless it was already down to nothing.
+pub proof fn fall_is_a_loss(growths: [Growth], date: Int) {
+  require 0 <= date < growths.size, growths[date].after < growths[date].before
+  claim is_lower(growths, date + 1, date) or is_lower(growths, date + 1, 0)
+}
+
 // The index as an exact share of its last peak. Starting again at each peak keeps the numbers
 // short.
 data Share { part: Integer, whole: Integer }
