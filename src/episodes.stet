@@ -1,6 +1,6 @@
 // Divides the time below the peak into episodes, and ranks them.
 import ./fund { Growth }
-import ./performance { Standing, is_last_peak, is_lower }
+import ./performance { Standing, is_first_low, is_last_peak, is_lower }
 
 // One spell below a peak. Its dates are positions in the fund's list of valuations.
 pub data Episode { peak: Size, low: Size, recovery: Size?, depth: F64 }
@@ -21,10 +21,12 @@ pub spec fn are_apart(episodes: [Episode]) -> Bool {
 }
 
 // It starts at a peak, and stays below it until the date that regains it, or else to the last date.
+// Its low is the first of its lowest dates.
 pub spec fn is_episode(growths: [Growth], episode: Episode) -> Bool {
   stop = episode.stop(growths.size + 1)
   episode.peak < episode.low < stop
     and is_last_peak(growths, episode.peak, stop - 1)
+    and is_first_low(growths, episode.peak, episode.low, stop - 1)
     and match episode.recovery {
       some(recovery) => recovery <= growths.size and not is_lower(growths, recovery, episode.peak)
       none => true
@@ -47,8 +49,9 @@ pub spec fn miss_no_loss(growths: [Growth], episodes: [Episode]) -> Bool {
 // The same shape as `is_episode`, in terms of the standings alone.
 spec fn is_run(standings: [Standing], episode: Episode) -> Bool {
   stop = episode.stop(standings.size)
-  episode.peak < episode.low < stop <= standings.size
+  episode.peak + 1 < stop <= standings.size
     and standings[stop - 1].peak == episode.peak
+    and standings[stop - 1].low == episode.low
     and (episode.recovery is none or (stop < standings.size and standings[stop].peak == stop))
 }
 
@@ -95,11 +98,7 @@ fn divide(standings: [Standing]) -> List<Episode> {
 }
 
 fn episode_from(standings: [Standing], peak: Size, recovery: Size?) -> Episode {
-  var low: Size = peak + 1
-  for date in peak + 2..(recovery else standings.size) {
-    if standings[date].depth > standings[low].depth { low = date }
-  }
-
+  low = standings[(recovery else standings.size) - 1].low
   Episode { peak, low, recovery, depth: standings[low].depth }
 }
 

@@ -31,6 +31,11 @@ test "a penny short isn't a recovery, however large the fund" {
   expect find(fund.growths).episodes[0].recovery is none
 }
 
+test "a penny lower is a new low, however large the fund" {
+  fund = daily_fund(["10000000000000000,,", "5000000000000000,,", "4999999999999999.99,,"])
+  expect find(fund.growths).episodes[0].low == 2
+}
+
 test "new money doesn't recover a total loss" {
   fund = daily_fund(["100,,", "0,,", "500,500,", "900,,"])
   expect find(fund.growths).episodes == [Episode { peak: 0, low: 1, recovery: none, depth: 1.0 }]

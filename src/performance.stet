@@ -4,8 +4,9 @@ import big { Integer }
 import ./fund { Growth }
 
 // Where the index stood on one date. `peak` is the latest date that it was at its highest so far,
-// which may be this one, and `depth` is the share of that peak that's gone, from 0 to 1.
-pub data Standing { peak: Size, depth: F64 }
+// which may be this one, and `low` is the first date that it was at its lowest since. `depth` is
+// the share of that peak that's gone, from 0 to 1. It's rounded, so it's only for showing.
+pub data Standing { peak: Size, low: Size, depth: F64 }
 
 // The index on a date is numerator / denominator: the product of all the growths up to it.
 pub spec fn numerator(growths: [Growth], date: Int) -> Int {
@@ -36,6 +37,13 @@ pub spec fn is_last_peak(growths: [Growth], peak: Int, date: Int) -> Bool {
     and (every later in peak + 1..date + 1 { is_lower(growths, later, peak) })
 }
 
+// From `peak` through `date`, the index was never lower than at `low`, nor as low before it.
+pub spec fn is_first_low(growths: [Growth], peak: Int, low: Int, date: Int) -> Bool {
+  peak <= low <= date
+    and (every earlier in peak..low { is_lower(growths, low, earlier) })
+    and (every later in low + 1..date + 1 { not is_lower(growths, later, low) })
+}
+
 // If c is at least b, and b is at least a, then c is at least a.
 pub proof fn order_carries(growths: [Growth], a: Int, b: Int, c: Int) {
   require not is_lower(growths, c, b), not is_lower(growths, b, a)
@@ -59,11 +67,44 @@ pub proof fn fall_is_a_loss(growths: [Growth], date: Int) {
 // short.
 data Share { part: Integer, whole: Integer }
 
-// The share is the index on `date` over the index on `peak`.
+// part / whole is the index on `date` over the index on `peak`.
+spec fn is_share(growths: [Growth], peak: Int, date: Int, part: Int, whole: Int) -> Bool {
+  whole > 0
+    and part * numerator(growths, peak) * denominator(growths, date)
+      == whole * numerator(growths, date) * denominator(growths, peak)
+}
+
 spec fn Share.measures(self, growths: [Growth], peak: Int, date: Int) -> Bool {
-  @whole.value() > 0
-    and @part.value() * numerator(growths, peak) * denominator(growths, date)
-      == @whole.value() * numerator(growths, date) * denominator(growths, peak)
+  is_share(growths, peak, date, @part.value(), @whole.value())
+}
+
+proof fn scaling_keeps_order(a: Int, b: Int, scale: Int) {
+  require scale > 0
+  claim (a * scale < b * scale) == (a < b)
+}
+
+// Two shares of one whole are in the same order as their dates' indexes.
+proof fn parts_compare(
+  growths: [Growth],
+  peak: Int,
+  a: Int,
+  b: Int,
+  part_a: Int,
+  part_b: Int,
+  whole: Int,
+) {
+  require numerator(growths, peak) > 0
+  require is_share(growths, peak, a, part_a, whole), is_share(growths, peak, b, part_b, whole)
+  claim (part_a < part_b) == is_lower(growths, a, b)
+
+  ours = numerator(growths, peak) * denominator(growths, a) * denominator(growths, b)
+  theirs = whole * denominator(growths, peak)
+  index_a = numerator(growths, a) * denominator(growths, b)
+  index_b = numerator(growths, b) * denominator(growths, a)
+  prove part_a * ours == index_a * theirs
+  prove part_b * ours == index_b * theirs
+  scaling_keeps_order(part_a, part_b, ours)
+  scaling_keeps_order(index_a, index_b, theirs)
 }
 
 fn Share.one() -> Share {
@@ -87,22 +128,51 @@ fn Share.shortfall(self) -> F64 {
 pub fn standings(growths: [Growth]) -> List<Standing> {
   claim result.size == growths.size + 1
   claim every date, standing in result { is_last_peak(growths, standing.peak, date) }
+  claim every date, standing in result { is_first_low(growths, standing.peak, standing.low, date) }
   claim every date in 1..result.size {
     result[date].peak == date or result[date].peak == result[date - 1].peak
   }
 
-  var found: List<Standing> = [Standing { peak: 0, depth: 0.0 }]
+  var found: List<Standing> = [Standing { peak: 0, low: 0, depth: 0.0 }]
   var peak: Size = 0, share = Share.one()
+
+  // The low's part of the same whole. Rounded depths can't tell lows apart that are very close.
+  var low: Size = 0, low_part = Integer.from_int(1)
   for at, growth in growths {
-    invariant found.size == at + 1 and found[at].peak == peak
+    invariant found.size == at + 1 and found[at].peak == peak and found[at].low == low
     invariant numerator(growths, peak) > 0 and share.measures(growths, peak, at)
+    invariant is_share(growths, peak, low, low_part.value(), share.whole.value())
     invariant every date, standing in found { is_last_peak(growths, standing.peak, date) }
+    invariant every date, standing in found {
+      is_first_low(growths, standing.peak, standing.low, date)
+    }
 
     share = share.times(growth)
     prove share.measures(growths, peak, at + 1)
     prove (share.part.value() < share.whole.value()) == is_lower(growths, at + 1, peak)
     if share.is_below_one() {
-      found.push(Standing { peak, depth: share.shortfall() })
+      low_part = low_part.mul(Integer.from_i128(growth.before))
+      prove is_share(growths, peak, low, low_part.value(), share.whole.value())
+      proof parts_compare(
+        growths,
+        peak,
+        at + 1,
+        low,
+        share.part.value(),
+        low_part.value(),
+        share.whole.value(),
+      )
+      if share.part.compare(low_part) < 0 {
+        prove every earlier in peak..at + 1 { is_lower(growths, at + 1, earlier) } by {
+          if not is_lower(growths, at + 1, earlier) { order_carries(growths, low, earlier, at + 1) }
+        }
+
+        low = at + 1
+        low_part = share.part
+      }
+
+      prove is_first_low(growths, peak, low, at + 1)
+      found.push(Standing { peak, low, depth: share.shortfall() })
     } else {
       prove every earlier in 0..at + 1 { not is_lower(growths, at + 1, earlier) } by {
         order_carries(growths, earlier, peak, at + 1)
@@ -110,7 +180,9 @@ pub fn standings(growths: [Growth]) -> List<Standing> {
 
       peak = at + 1
       share = Share.one()
-      found.push(Standing { peak, depth: 0.0 })
+      low = peak
+      low_part = Integer.from_int(1)
+      found.push(Standing { peak, low, depth: 0.0 })
     }
   }
 
