@@ -1,6 +1,6 @@
 // Divides the time below the peak into episodes, and ranks them.
 import ./fund { Growth }
-import ./performance { Standing, is_first_low, is_last_peak, is_lower }
+import ./performance { Standing, is_depth, is_first_low, is_last_peak, is_lower }
 
 // One spell below a peak. Its dates are positions in the fund's list of valuations.
 pub data Episode { peak: Size, low: Size, recovery: Size?, depth: F64 }
@@ -21,12 +21,13 @@ pub spec fn are_apart(episodes: [Episode]) -> Bool {
 }
 
 // It starts at a peak, and stays below it until the date that regains it, or else to the last date.
-// Its low is the first of its lowest dates.
+// Its low is the first of its lowest dates, and its depth is the index's on that date.
 pub spec fn is_episode(growths: [Growth], episode: Episode) -> Bool {
   stop = episode.stop(growths.size + 1)
   episode.peak < episode.low < stop
     and is_last_peak(growths, episode.peak, stop - 1)
     and is_first_low(growths, episode.peak, episode.low, stop - 1)
+    and is_depth(growths, episode.peak, episode.low, episode.depth)
     and match episode.recovery {
       some(recovery) => recovery <= growths.size and not is_lower(growths, recovery, episode.peak)
       none => true
@@ -46,12 +47,23 @@ pub spec fn miss_no_loss(growths: [Growth], episodes: [Episode]) -> Bool {
   }
 }
 
+// There's a depth for each date, and it's measured from the last peak.
+pub spec fn are_depths(growths: [Growth], depths: [F64]) -> Bool {
+  depths.size == growths.size + 1 and every date, depth in depths {
+    any peak in 0..date + 1 {
+      is_last_peak(growths, peak, date) and is_depth(growths, peak, date, depth)
+    }
+  }
+}
+
 // The same shape as `is_episode`, in terms of the standings alone.
 spec fn is_run(standings: [Standing], episode: Episode) -> Bool {
   stop = episode.stop(standings.size)
   episode.peak + 1 < stop <= standings.size
     and standings[stop - 1].peak == episode.peak
     and standings[stop - 1].low == episode.low
+    and episode.low < standings.size
+    and identical(standings[episode.low].depth, episode.depth)
     and (episode.recovery is none or (stop < standings.size and standings[stop].peak == stop))
 }
 
@@ -59,6 +71,7 @@ pub fn find(growths: [Growth]) -> Drawdowns {
   claim are_apart(result.episodes)
   claim every episode in result.episodes { is_episode(growths, episode) }
   claim miss_no_loss(growths, result.episodes)
+  claim are_depths(growths, result.depths)
 
   standings = performance.standings(growths)
   Drawdowns { depths: standings.map(standing => standing.depth), episodes: divide(standings) }

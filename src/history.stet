@@ -8,6 +8,7 @@ pub type History { pub readonly fund: Fund, pub readonly drawdowns: Drawdowns }
   claim episodes.are_apart(@drawdowns.episodes)
   claim every episode in @drawdowns.episodes { episodes.is_episode(@fund.growths, episode) }
   claim episodes.miss_no_loss(@fund.growths, @drawdowns.episodes)
+  claim episodes.are_depths(@fund.growths, @drawdowns.depths)
 
   // Whatever was paid in, no date on which the investments lost money is outside an episode.
   claim every date in 1..@fund.valuations.size {
@@ -43,7 +44,7 @@ proof fn is_bounded_by_investments(fund: Fund, episode: Episode) {
 }
 
 pub fn History.new(take fund: Fund) -> History {
-  claim result.fund == fund
+  claim identical(result.fund, fund)
 
   drawdowns = episodes.find(fund.growths)
   prove every date in 1..fund.valuations.size {

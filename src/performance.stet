@@ -1,5 +1,7 @@
 // Chains the returns into a performance index, and measures how far it stood below its last peak.
 // Dates are positions in the fund's list of valuations, so there's one more date than growths.
+part performance_lemmas
+
 import big { Integer }
 import ./fund { Growth }
 
@@ -44,6 +46,18 @@ pub spec fn is_first_low(growths: [Growth], peak: Int, low: Int, date: Int) -> B
     and (every later in low + 1..date + 1 { not is_lower(growths, later, low) })
 }
 
+// The depth is the exact share of the index at `peak` that's gone on `date`, rounded to a float.
+pub spec fn is_depth(growths: [Growth], peak: Int, date: Int, depth: F64) -> Bool {
+  if date == peak { return identical(depth, 0.0) }
+  any lost: Integer {
+    any whole: Integer {
+      is_share(growths, peak, date, whole.value() - lost.value(), whole.value())
+        and lost.divide_to_float(whole) is some(rounded)
+        and identical(depth, rounded)
+    }
+  }
+}
+
 // If c is at least b, and b is at least a, then c is at least a.
 pub proof fn order_carries(growths: [Growth], a: Int, b: Int, c: Int) {
   require not is_lower(growths, c, b), not is_lower(growths, b, a)
@@ -78,35 +92,6 @@ spec fn Share.measures(self, growths: [Growth], peak: Int, date: Int) -> Bool {
   is_share(growths, peak, date, @part.value(), @whole.value())
 }
 
-proof fn scaling_keeps_order(a: Int, b: Int, scale: Int) {
-  require scale > 0
-  claim (a * scale < b * scale) == (a < b)
-}
-
-// Two shares of one whole are in the same order as their dates' indexes.
-proof fn parts_compare(
-  growths: [Growth],
-  peak: Int,
-  a: Int,
-  b: Int,
-  part_a: Int,
-  part_b: Int,
-  whole: Int,
-) {
-  require numerator(growths, peak) > 0
-  require is_share(growths, peak, a, part_a, whole), is_share(growths, peak, b, part_b, whole)
-  claim (part_a < part_b) == is_lower(growths, a, b)
-
-  ours = numerator(growths, peak) * denominator(growths, a) * denominator(growths, b)
-  theirs = whole * denominator(growths, peak)
-  index_a = numerator(growths, a) * denominator(growths, b)
-  index_b = numerator(growths, b) * denominator(growths, a)
-  prove part_a * ours == index_a * theirs
-  prove part_b * ours == index_b * theirs
-  scaling_keeps_order(part_a, part_b, ours)
-  scaling_keeps_order(index_a, index_b, theirs)
-}
-
 fn Share.one() -> Share {
   Share { part: Integer.from_int(1), whole: Integer.from_int(1) }
 }
@@ -129,6 +114,7 @@ pub fn standings(growths: [Growth]) -> List<Standing> {
   claim result.size == growths.size + 1
   claim every date, standing in result { is_last_peak(growths, standing.peak, date) }
   claim every date, standing in result { is_first_low(growths, standing.peak, standing.low, date) }
+  claim every date, standing in result { is_depth(growths, standing.peak, date, standing.depth) }
   claim every date in 1..result.size {
     result[date].peak == date or result[date].peak == result[date - 1].peak
   }
@@ -147,8 +133,23 @@ pub fn standings(growths: [Growth]) -> List<Standing> {
       is_first_low(growths, standing.peak, standing.low, date)
     }
 
+    invariant every date, standing in found {
+      is_depth(growths, standing.peak, date, standing.depth)
+    }
+
+    proof share_follows(growths, peak, at, share.part.value(), share.whole.value())
+    proof share_scales(growths, peak, low, low_part.value(), share.whole.value(), growth.before)
     share = share.times(growth)
     prove share.measures(growths, peak, at + 1)
+    proof parts_compare(
+      growths,
+      peak,
+      at + 1,
+      peak,
+      share.part.value(),
+      share.whole.value(),
+      share.whole.value(),
+    )
     prove (share.part.value() < share.whole.value()) == is_lower(growths, at + 1, peak)
     if share.is_below_one() {
       low_part = low_part.mul(Integer.from_i128(growth.before))
@@ -172,7 +173,9 @@ pub fn standings(growths: [Growth]) -> List<Standing> {
       }
 
       prove is_first_low(growths, peak, low, at + 1)
-      found.push(Standing { peak, low, depth: share.shortfall() })
+      depth = share.shortfall()
+      prove is_depth(growths, peak, at + 1, depth)
+      found.push(Standing { peak, low, depth })
     } else {
       prove every earlier in 0..at + 1 { not is_lower(growths, at + 1, earlier) } by {
         order_carries(growths, earlier, peak, at + 1)
