@@ -1,5 +1,6 @@
 import ./market { Close, Closes, Market }
 import ./picture
+import ./ranking
 import ./samples { daily_fund }
 
 fn history_of(values: [Int]) -> History { History(daily_fund(values.map(value => "{value},,"))) }
@@ -42,7 +43,7 @@ test "any fund is drawn, with a recovery time for just the labeled episodes that
   for value in rest { values.push(value) }
   history = history_of(values)
   picture = render("", history, none, count)
-  labeled = history.drawdowns.ranked()
+  labeled = ranking.worst_first(history)
   ended = labeled.first_items(count).count(episode => episode.recovery is not none)
   expect picture.count("recovered in") == 2 * ended  // Once in each panel.
   expect not picture.contains("NaN") and not picture.contains("Infinity")

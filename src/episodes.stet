@@ -1,4 +1,4 @@
-// Divides the time below the peak into episodes, and ranks them.
+// Divides the time below the peak into episodes.
 import ./fund { Growth }
 import ./performance { Standing, is_depth, is_first_low, is_last_peak, is_lower }
 
@@ -114,6 +114,3 @@ fn episode_from(standings: [Standing], peak: Size, recovery: Size?) -> Episode {
   low = standings[(recovery else standings.size) - 1].low
   Episode { peak, low, recovery, depth: standings[low].depth }
 }
-
-// Returns the episodes from the deepest to the shallowest. Of two as deep, the earlier comes first.
-pub fn Drawdowns.ranked(self) -> List<Episode> { @episodes.sorted_by(episode => -episode.depth) }

@@ -41,11 +41,6 @@ test "new money doesn't recover a total loss" {
   expect find(fund.growths).episodes == [Episode { peak: 0, low: 1, recovery: none, depth: 1.0 }]
 }
 
-test "the deepest ranks first, and the earlier of two as deep" {
-  expect of_values([10, 9, 10, 7, 20, 14, 20, 1]).ranked().map(episode => episode.peak)
-    == [6, 2, 4, 0]
-}
-
 test "whatever is paid in or out, the episodes are the market's" (
   first: Close,
   second: Close,
@@ -55,9 +50,7 @@ test "whatever is paid in or out, the episodes are the market's" (
   expect model.history().drawdowns.episodes == model.episodes()
 }
 
-test "so are the depths and the ranks" (first: Close, second: Close, rest: Closes) {
+test "so are the depths" (first: Close, second: Close, rest: Closes) {
   model = Market(first, second, rest)
-  drawdowns = model.history().drawdowns
-  expect drawdowns.depths == market.depths(model.prices())
-  expect drawdowns.ranked() == model.worst(model.closes.size)
+  expect model.history().drawdowns.depths == market.depths(model.prices())
 }

@@ -3,6 +3,7 @@ import csv
 import time { Date }
 import ./history { History }
 import ./ledger { Money }
+import ./ranking
 
 data Line {
   rank: Int,
@@ -22,7 +23,7 @@ Line is csv.Csv
 pub fn render(history: History) -> Text {
   var writer = csv.Writer.for_programs(',', line_ending: :lf)
   writer.write_header<Line>()
-  for at, episode in history.drawdowns.ranked() {
+  for at, episode in ranking.worst_first(history) {
     fall = history.fall(episode)
     line = Line {
       rank: at + 1,

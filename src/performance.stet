@@ -58,6 +58,27 @@ pub spec fn is_depth(growths: [Growth], peak: Int, date: Int, depth: F64) -> Boo
   }
 }
 
+// The index on `date` over the index on `peak` is share_part / share_whole.
+spec fn share_part(growths: [Growth], peak: Int, date: Int) -> Int {
+  numerator(growths, date) * denominator(growths, peak)
+}
+
+spec fn share_whole(growths: [Growth], peak: Int, date: Int) -> Int {
+  numerator(growths, peak) * denominator(growths, date)
+}
+
+// Less of the index was left from `peak` to `low` than from `other_peak` to `other_low`.
+pub spec fn falls_further(
+  growths: [Growth],
+  peak: Int,
+  low: Int,
+  other_peak: Int,
+  other_low: Int,
+) -> Bool {
+  share_part(growths, peak, low) * share_whole(growths, other_peak, other_low)
+    < share_part(growths, other_peak, other_low) * share_whole(growths, peak, low)
+}
+
 // If c is at least b, and b is at least a, then c is at least a.
 pub proof fn order_carries(growths: [Growth], a: Int, b: Int, c: Int) {
   require not is_lower(growths, c, b), not is_lower(growths, b, a)
@@ -79,7 +100,7 @@ pub proof fn fall_is_a_loss(growths: [Growth], date: Int) {
 
 // The index as an exact share of its last peak. Starting again at each peak keeps the numbers
 // short.
-data Share { part: Integer, whole: Integer }
+pub data Share { part: Integer, whole: Integer }
 
 // part / whole is the index on `date` over the index on `peak`.
 spec fn is_share(growths: [Growth], peak: Int, date: Int, part: Int, whole: Int) -> Bool {
@@ -88,7 +109,7 @@ spec fn is_share(growths: [Growth], peak: Int, date: Int, part: Int, whole: Int)
       == whole * numerator(growths, date) * denominator(growths, peak)
 }
 
-spec fn Share.measures(self, growths: [Growth], peak: Int, date: Int) -> Bool {
+pub spec fn Share.measures(self, growths: [Growth], peak: Int, date: Int) -> Bool {
   is_share(growths, peak, date, @part.value(), @whole.value())
 }
 
@@ -101,6 +122,37 @@ fn Share.times(self, growth: Growth) -> Share {
     part: @part.mul(Integer.from_i128(growth.after)),
     whole: @whole.mul(Integer.from_i128(growth.before)),
   }
+}
+
+// Multiplies the growths by halves, which for a long fall is much quicker than one at a time.
+pub fn Share.between(growths: [Growth], peak: Size, date: Size) -> Share {
+  proved require peak <= date <= growths.size
+  claim result.part.value() * numerator(growths, peak) == numerator(growths, date)
+  claim result.whole.value() * denominator(growths, peak) == denominator(growths, date)
+  claim result.measures(growths, peak, date)
+
+  if date == peak { return Share.one() }
+  if date == peak + 1 {
+    return Share {
+      part: Integer.from_i128(growths[peak].after),
+      whole: Integer.from_i128(growths[peak].before),
+    }
+  }
+
+  middle = (peak + date) / 2
+  first = Share.between(growths, peak, middle)
+  second = Share.between(growths, middle, date)
+  Share { part: first.part.mul(second.part), whole: first.whole.mul(second.whole) }
+}
+
+pub spec fn Share.is_less(self, other: Share) -> Bool {
+  @part.value() * other.whole.value() < other.part.value() * @whole.value()
+}
+
+pub fn Share.compare(self, other: Share) -> Int {
+  claim (result < 0) == @is_less(other) and (result > 0) == other.is_less(self)
+
+  @part.mul(other.whole).compare(other.part.mul(@whole))
 }
 
 fn Share.is_below_one(self) -> Bool { @part.compare(@whole) < 0 }

@@ -39,3 +39,41 @@ proof fn parts_compare(
   scaling_keeps_order(part_a, part_b, ours)
   scaling_keeps_order(index_a, index_b, theirs)
 }
+
+// Two falls' shares are in the same order as the falls in the index.
+pub proof fn falls_compare(
+  growths: [Growth],
+  a: Share,
+  peak: Int,
+  low: Int,
+  b: Share,
+  other_peak: Int,
+  other_low: Int,
+) {
+  require numerator(growths, peak) > 0, a.measures(growths, peak, low)
+  require numerator(growths, other_peak) > 0, b.measures(growths, other_peak, other_low)
+  claim a.is_less(b) == falls_further(growths, peak, low, other_peak, other_low)
+
+  fractions_compare(
+    a.part.value(),
+    a.whole.value(),
+    share_part(growths, peak, low),
+    share_whole(growths, peak, low),
+    b.part.value(),
+    b.whole.value(),
+    share_part(growths, other_peak, other_low),
+    share_whole(growths, other_peak, other_low),
+  )
+}
+
+// If a / b equals c / d, and e / f equals g / h, then the two pairs are in the same order.
+proof fn fractions_compare(a: Int, b: Int, c: Int, d: Int, e: Int, f: Int, g: Int, h: Int) {
+  require b > 0, d > 0, f > 0, h > 0, a * d == c * b, e * h == g * f
+  claim (a * f < e * b) == (c * h < g * d)
+
+  prove a * f * (d * h) == c * h * (b * f)
+  prove e * b * (d * h) == g * d * (b * f)
+
+  scaling_keeps_order(a * f, e * b, d * h)
+  scaling_keeps_order(c * h, g * d, b * f)
+}

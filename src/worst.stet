@@ -1,6 +1,7 @@
 // Picks the episodes to label, and gives each the number and color that it has in every panel.
 import ./episodes { Episode }
 import ./history { History }
+import ./ranking
 
 const colors = ["#c0392b", "#1f6fb2", "#12806a", "#7a4bab", "#c2610c", "#b83280"]
 
@@ -11,7 +12,7 @@ pub data Ranked { rank: Int, color: Text, episode: Episode }
 
 pub fn pick(history: History, count: Count) -> List<Ranked> {
   var picked = List<Ranked>()
-  for at, episode in history.drawdowns.ranked().first_items(count) {
+  for at, episode in ranking.worst_first(history).first_items(count) {
     picked.push(Ranked { rank: at + 1, color: colors[at], episode })
   }
 
