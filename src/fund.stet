@@ -55,6 +55,53 @@ spec fn records(valuation: Valuation, days: [Day], at: Int) -> Bool {
     and valuation.paid_out.units == days[1..at + 1].sum(day => day.payout.units)
 }
 
+// `from` and `to` are the positions of one valuation and the next.
+spec fn is_period(days: [Day], from: Int, to: Int) -> Bool {
+  0 <= from < to < days.size
+    and days[from].value is not none
+    and days[to].value is not none
+    and every at in from + 1..to { days[at].value is none }
+}
+
+spec fn net_payment(day: Day) -> Int { day.contribution.units - day.payout.units }
+
+spec fn days_from(day: Day, end: Date) -> Int { end.day_number() - day.date.day_number() }
+
+spec fn cents_of(day: Day) -> Int {
+  if day.value is some(value) { value.units } else { 0 }
+}
+
+// What the investments made in a period, times its length, to match `capital`.
+spec fn scaled_gain(days: [Day], from: Int, to: Int) -> Int {
+  if not 0 <= from < to < days.size { return 0 }
+  paid = days[from + 1..to + 1].sum(day => net_payment(day))
+  (cents_of(days[to]) - cents_of(days[from]) - paid) * days_from(days[from], days[to].date)
+}
+
+// The opening value and each payment, times the days that were left in the period.
+spec fn capital(days: [Day], from: Int, to: Int) -> Int {
+  if not 0 <= from < to < days.size { return 0 }
+  end = days[to].date
+  cents_of(days[from]) * days_from(days[from], end)
+    + days[from + 1..to].sum(day => net_payment(day) * days_from(day, end))
+}
+
+// The return between these two dates is the gain over the average capital.
+spec fn is_modified_dietz(growth: Growth, days: [Day], start: Date, end: Date) -> Bool {
+  any to in 0..days.size {
+    any from in 0..to {
+      is_period(days, from, to)
+        and days[from].date == start
+        and days[to].date == end
+        and is_ratio(growth, scaled_gain(days, from, to), capital(days, from, to))
+    }
+  }
+}
+
+spec fn is_ratio(growth: Growth, gain: Int, base: Int) -> Bool {
+  (growth.after - growth.before) * base == growth.before * gain
+}
+
 // The change in value between two valuations, split by its cause.
 pub data Bridge { investments: Money, contributions: Money, payouts: Money, change: Money }
 
@@ -85,6 +132,9 @@ fn Period.growth(self) -> Growth? {
   }
 
   claim if result is some(growth) and @cent_days == 0 { is_exact(growth, @opening, @closing) }
+  claim if result is some(growth) {
+    is_ratio(growth, earned(@opening, @closing) * @days, @opening.value.units * @days + @cent_days)
+  }
 
   gain = i128(bridge(@opening, @closing).investments.units)
   if gain == 0 { return Growth { before: 1, after: 1 } }
@@ -95,7 +145,9 @@ fn Period.growth(self) -> Growth? {
 }
 
 pub fn from_days(days: [Day], may_estimate: Bool = false) -> Fund {
+  proved require ledger.are_in_order(days)
   claim if succeeds { may_estimate or not result.is_estimated }
+  claim if succeeds { result.is_estimated == days.any(day => day.value is none) }
   claim if succeeds {
     result.valuations.size == days.count(day => day.value is not none)
   }
@@ -103,6 +155,12 @@ pub fn from_days(days: [Day], may_estimate: Bool = false) -> Fund {
   claim if succeeds {
     every valuation in result.valuations {
       any at in 0..days.size { records(valuation, days, at) }
+    }
+  }
+
+  claim if succeeds {
+    every i, growth in result.growths {
+      is_modified_dietz(growth, days, result.valuations[i].date, result.valuations[i + 1].date)
     }
   }
 
@@ -129,6 +187,12 @@ pub fn from_days(days: [Day], may_estimate: Bool = false) -> Fund {
       valuations.size < opened_at + 1 or is_exact(growth, valuations[i], valuations[i + 1])
     }
 
+    invariant opened_at < at and records(opening, days, opened_at)
+    invariant every between in opened_at + 1..at { days[between].value is none }
+    invariant every i, growth in growths {
+      is_modified_dietz(growth, days, valuations[i].date, valuations[i + 1].date)
+    }
+
     day = days[at]
     paid_in = ledger.add_payment(paid_in, day.contribution, day.line)
     paid_out = ledger.add_payment(paid_out, day.payout, day.line)
@@ -145,7 +209,13 @@ pub fn from_days(days: [Day], may_estimate: Bool = false) -> Fund {
       cent_days: cent_days(days[opened_at + 1..at], closing.date),
     }
 
-    growths.push(period.growth() else fail impossible(day))
+    prove is_period(days, opened_at, at)
+    proof payments_between(days, opened_at, at)
+    prove scaled_gain(days, opened_at, at) == earned(opening, closing) * period.days
+    prove capital(days, opened_at, at) == opening.value.units * period.days + period.cent_days
+    growth = period.growth() else fail impossible(day)
+    prove is_modified_dietz(growth, days, opening.date, closing.date)
+    growths.push(growth)
     valuations.push(closing)
     opening = closing
     opened_at = at
@@ -154,8 +224,19 @@ pub fn from_days(days: [Day], may_estimate: Bool = false) -> Fund {
   Fund { valuations, growths, is_estimated: valuations.size < days.size }
 }
 
+proof fn payments_between(days: [Day], from: Int, to: Int) {
+  require 0 <= from < to < days.size
+  claim days[from + 1..to + 1].sum(day => net_payment(day))
+    == days[1..to + 1].sum(day => day.contribution.units)
+      - days[1..from + 1].sum(day => day.contribution.units)
+      - (
+        days[1..to + 1].sum(day => day.payout.units)
+          - days[1..from + 1].sum(day => day.payout.units)
+      )
+}
+
 fn cent_days(between: [Day], end: Date) -> i128 {
-  claim if between.is_empty() { result == 0 }
+  claim result == between.sum(day => net_payment(day) * days_from(day, end))
 
   var total: i128 = 0
   for day in between {

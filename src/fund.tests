@@ -1,4 +1,6 @@
-import ./samples { daily_fund }
+import random
+import ./ledger
+import ./samples { daily_fund, date }
 
 const flat = Growth { before: 1, after: 1 }
 
@@ -59,4 +61,108 @@ test "even an estimate needs a valuation on each side, and some capital" {
   expect daily_fund([",5,", "100,,", "100,,"], true) fails Mistake { line: 2, .. }
   expect daily_fund(["100,,", "100,,", ",,5"], true) fails Mistake { line: 4, .. }
   expect daily_fund(["100,,", ",,200", "1,,"], true) fails Mistake { line: 4, .. }
+}
+
+type Small = Int where 0 <= it <= 9
+type Worth = Int where 0 <= it <= 60
+
+// One day of a generated ledger. Money can move whether or not the fund is valued.
+data Step { value: Worth?, contributions: (Small, Small), payouts: (Small, Small) }
+type Steps = List<Step> where it.size <= 12
+
+fn Step.net(self) -> Int {
+  @contributions.0 + @contributions.1 - @payouts.0 - @payouts.1
+}
+
+fn Step.has_payment(self) -> Bool { @contributions != (0, 0) or @payouts != (0, 0) }
+
+fn day_at(at: Int) -> Date {
+  date("2020-02-25").plus_days(at) else panic("it's soon after")
+}
+
+// Each value and each payment has a row of its own, and the rows are shuffled.
+fn scattered(steps: [Step], seed: u64) -> Text {
+  var rows = List<Text>(), rng = random.new(seed)
+  for at, step in steps {
+    day = day_at(at)
+    if step.value is some(value) { rows.push("{day},{value},,") }
+    for amount in [step.contributions.0, step.contributions.1] { rows.push("{day},,{amount},") }
+    for amount in [step.payouts.0, step.payouts.1] { rows.push("{day},,,{amount}") }
+  }
+
+  rng.shuffle(edit rows)
+  "date,value,contribution,payout\n{rows.join("\n")}"
+}
+
+// Each return is a gain over a capital. A refusal has the day at fault.
+type Verdict = returns(List<(Int, Int)>) | refused(Int)
+
+// The model doesn't weight the payments. It adds up what was invested on each night of a period.
+fn judge(steps: [Step], opening: Int, may_estimate: Bool) -> Verdict {
+  var found = List<(Int, Int)>(), invested = opening, capital = 0, nights = 0
+  for at in 1..steps.size {
+    capital += invested
+    nights += 1
+    invested += steps[at].net()
+    value = steps[at].value else {
+      if steps[at].has_payment() and not may_estimate { return :refused(at) }
+      continue
+    }
+
+    gain = (value - invested) * nights
+    if gain != 0 and (capital <= 0 or -gain > capital) { return :refused(at) }
+    found.push(if gain == 0 { (0, 1) } else { (gain, capital) })
+    invested = value
+    capital = 0
+    nights = 0
+  }
+
+  :returns(found)
+}
+
+test "rows in any order give the model's returns, or are refused on the day at fault" (
+  first: Step,
+  between: Steps,
+  last: Step,
+  ends: (Worth, Worth),
+  may_estimate: Bool,
+  seed: u64,
+) {
+  var steps: List<Step> = [Step { ..first, value: ends.0 }]
+  steps.extend(between)
+  steps.push(Step { ..last, value: ends.1 })
+  text = scattered(steps, seed)
+  verdict = judge(steps, ends.0, may_estimate)
+  fund = from_days(ledger.read(text), may_estimate) catch mistake {
+    :refused(at) = verdict else panic("a sound ledger was refused")
+    blamed = text.lines()[(mistake.line else panic("it has a line")) - 1]
+    value = steps[at].value.map(amount => "{amount},") else ","
+    expect blamed.starts_with("{day_at(at)},{value}")
+    return
+  }
+
+  :returns(expected) = verdict else panic("an unsound ledger was accepted")
+  expect fund.growths.size == expected.size
+  for at, (gain, capital) in expected {
+    growth = fund.growths[at]
+    expect (growth.after - growth.before) * capital == growth.before * gain
+  }
+
+  expect fund.is_estimated == steps.any(step => step.value is none and step.has_payment())
+}
+
+type Flow = Int where -1000 <= it <= 1000
+
+test "payments on any days, with no gain or loss, leave an estimated index flat" (
+  days: List<(Flow, Bool)>,
+) {
+  var rows: List<Text> = ["500,,"], held = 500
+  for (wanted, is_valued) in days {
+    flow = max(wanted, -held)
+    held += flow
+    rows.push("{if is_valued { "{held}" } else { "" }},{max(flow, 0)},{max(-flow, 0)}")
+  }
+
+  rows.push("{held},,")
+  expect daily_fund(rows, may_estimate: true).growths.all(growth => growth == flat)
 }
