@@ -102,6 +102,31 @@ spec fn is_ratio(growth: Growth, gain: Int, base: Int) -> Bool {
   (growth.after - growth.before) * base == growth.before * gain
 }
 
+// Nothing was gained or lost, or else there was some capital, and no more than that was lost.
+spec fn has_return(gain: Int, base: Int) -> Bool { gain == 0 or (base > 0 and -gain <= base) }
+
+// A ledger that gives true returns, or estimated ones if they're allowed.
+spec fn is_sound(days: [Day], may_estimate: Bool) -> Bool {
+  days.size >= 2
+    and days[0].value is not none
+    and days[days.size - 1].value is not none
+    and (may_estimate or every day in days { day.value is not none })
+    and days[1..].sum(day => day.contribution.units) <= ledger.max_amount.units
+    and days[1..].sum(day => day.payout.units) <= ledger.max_amount.units
+    and have_returns(days, days.size)
+}
+
+// Each period that closes before this position has a return.
+spec fn have_returns(days: [Day], end: Int) -> Bool {
+  every to in 0..end {
+    every from in 0..to {
+      if is_period(days, from, to) {
+        has_return(scaled_gain(days, from, to), capital(days, from, to))
+      }
+    }
+  }
+}
+
 // The change in value between two valuations, split by its cause.
 pub data Bridge { investments: Money, contributions: Money, payouts: Money, change: Money }
 
@@ -136,6 +161,9 @@ fn Period.growth(self) -> Growth? {
     is_ratio(growth, earned(@opening, @closing) * @days, @opening.value.units * @days + @cent_days)
   }
 
+  claim (result is not none)
+    == has_return(earned(@opening, @closing) * @days, @opening.value.units * @days + @cent_days)
+
   gain = i128(bridge(@opening, @closing).investments.units)
   if gain == 0 { return Growth { before: 1, after: 1 } }
   before = i128(@opening.value.units) * @days + @cent_days
@@ -146,6 +174,7 @@ fn Period.growth(self) -> Growth? {
 
 pub fn from_days(days: [Day], may_estimate: Bool = false) -> Fund {
   proved require ledger.are_in_order(days)
+  claim succeeds == is_sound(days, may_estimate)
   claim if succeeds { may_estimate or not result.is_estimated }
   claim if succeeds { result.is_estimated == days.any(day => day.value is none) }
   claim if succeeds {
@@ -187,6 +216,7 @@ pub fn from_days(days: [Day], may_estimate: Bool = false) -> Fund {
       valuations.size < opened_at + 1 or is_exact(growth, valuations[i], valuations[i + 1])
     }
 
+    invariant have_returns(days, at)
     invariant opened_at < at and records(opening, days, opened_at)
     invariant every between in opened_at + 1..at { days[between].value is none }
     invariant every i, growth in growths {
