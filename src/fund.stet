@@ -1,5 +1,7 @@
 // Works out what the investments returned from each valuation to the next, with the payments taken
 // out.
+part fund_lemmas
+
 import time { Date }
 import ./ledger { Amount, Day, Money }
 import ./sheet { Mistake }
@@ -53,6 +55,19 @@ spec fn records(valuation: Valuation, days: [Day], at: Int) -> Bool {
     and days[at].value == valuation.value
     and valuation.paid_in.units == days[1..at + 1].sum(day => day.contribution.units)
     and valuation.paid_out.units == days[1..at + 1].sum(day => day.payout.units)
+}
+
+spec fn is_valued(valuations: [Valuation], date: Date, value: Amount) -> Bool {
+  any valuation in valuations { valuation.date == date and valuation.value == value }
+}
+
+// The valuation is one of these rows', and its totals count each row's payment since `start` once.
+spec fn counts(valuation: Valuation, rows: [Day], start: Date) -> Bool {
+  after = start.day_number()
+  through = valuation.date.day_number()
+  ledger.has_value(rows, valuation.date, valuation.value)
+    and valuation.paid_in.units == ledger.paid_in(rows, after, through)
+    and valuation.paid_out.units == ledger.paid_out(rows, after, through)
 }
 
 // `from` and `to` are the positions of one valuation and the next.
@@ -188,6 +203,13 @@ pub fn from_days(days: [Day], may_estimate: Bool = false) -> Fund {
   }
 
   claim if succeeds {
+    every day in days {
+      if day.value is some(value) { is_valued(result.valuations, day.date, value) }
+    }
+  }
+
+  claim if succeeds { result.valuations[0].date == days[0].date }
+  claim if succeeds {
     every i, growth in result.growths {
       is_modified_dietz(growth, days, result.valuations[i].date, result.valuations[i + 1].date)
     }
@@ -254,15 +276,22 @@ pub fn from_days(days: [Day], may_estimate: Bool = false) -> Fund {
   Fund { valuations, growths, is_estimated: valuations.size < days.size }
 }
 
-proof fn payments_between(days: [Day], from: Int, to: Int) {
-  require 0 <= from < to < days.size
-  claim days[from + 1..to + 1].sum(day => net_payment(day))
-    == days[1..to + 1].sum(day => day.contribution.units)
-      - days[1..from + 1].sum(day => day.contribution.units)
-      - (
-        days[1..to + 1].sum(day => day.payout.units)
-          - days[1..from + 1].sum(day => day.payout.units)
-      )
+// The fund has just the values and the payments of the rows that were read, whatever their order.
+pub proof fn follows_the_rows(rows: [Day], days: [Day], may_estimate: Bool, fund: Fund) {
+  require ledger.merge(rows) returns merged and merged == days
+  require from_days(days, may_estimate) returns made and made == fund
+  claim every valuation in fund.valuations { counts(valuation, rows, fund.valuations[0].date) }
+  claim every row in rows {
+    if row.value is some(value) { is_valued(fund.valuations, row.date, value) }
+  }
+
+  prove every valuation in fund.valuations {
+    every at in 0..days.size {
+      if records(valuation, days, at) { counts(valuation, days, days[0].date) }
+    }
+  } by {
+    totals_go_by_date(days, at)
+  }
 }
 
 fn cent_days(between: [Day], end: Date) -> i128 {
