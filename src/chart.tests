@@ -49,20 +49,24 @@ test "any fund is drawn, with a recovery time for just the labeled episodes that
   expect not picture.contains("NaN") and not picture.contains("Infinity")
 }
 
-test "every mark is on the page, and each panel is below the one before" (
+test "any market's chart is legible" (
   first: Close,
   second: Close,
   rest: Closes,
   count: worst.Count,
 ) {
-  page = render("A title", Market(first, second, rest).history(), none, count)
-  corner = picture.corner(page)
-  var floor = 0.0
-  for panel in picture.panels(page) {
-    spots = panel.marks.flat_map(mark => mark.spots)
-    expect spots.all(spot => 0.0 < spot.x < corner.x and floor < spot.y < corner.y)
-    floor = spots.map(spot => spot.y).max() else panic("a panel has marks")
-  }
+  picture.expect_legible(render("A title", Market(first, second, rest).history(), none, count))
+}
+
+test "so is one whose worst episodes are crowded together" {
+  var closes = [6, 1, 6, 2, 6, 3, 6, 4, 6, 5, 6, 1, 6].map(price => Close { price })
+  closes.push(Close { price: 6, gap: :half_year })
+  picture.expect_legible(render("A title", Market { closes }.history(), none, 6))
+}
+
+test "so is one with several valuations to a pixel, and a long title" {
+  values = List.filled_by(2100, at => 100 + at / 3 - at % 3)
+  picture.expect_legible(render("A long title ".repeat(12), history_of(values), none, 3))
 }
 
 test "the title and the summary head the page" {

@@ -71,6 +71,10 @@ fn Drawn.expect_labels(self) {
     expect texts.all(text => bar[0].x - 80.0 < text.spot().x < bar[1].x + 80.0)
     expect texts.all(text => bar[0].y - 30.0 < text.spot().y < bar[0].y)
 
+    // The band under the bar is faint, since it's painted over the areas.
+    band = only(@panel.all("polygon").filter(box => box.fill == color and box.spot() == bar[0]))
+    expect band.opacity < 0.2
+
     dot = only(@panel.all("circle").filter(circle => circle.fill == color))
     expect @scales.shows(dot, [Reading { time: @time(episode.low), depth: episode.depth }])
   }

@@ -14,6 +14,7 @@ pub data Mark {
   opacity: F64,
   stroke: Text,
   is_dashed: Bool,
+  size: F64,  // A text's height, a dot's radius or a line's width.
 }
 
 // The marks are in the order that they're painted.
@@ -48,6 +49,12 @@ fn read_mark(line: Str, top: F64) -> Mark {
     opacity: number(attribute(line, "fill-opacity") else "1"),
     stroke: attribute(line, "stroke") else "",
     is_dashed: (attribute(line, "stroke-dasharray") else "none") != "none",
+    size: number(
+      attribute(line, "font-size")
+        else attribute(line, "r")
+        else attribute(line, "stroke-width")
+        else "1"
+    ),
   }
 }
 
@@ -65,9 +72,44 @@ pub fn panels(svg: Str) -> List<Panel> {
   found
 }
 
-// The far corner of the page.
-pub fn corner(svg: Str) -> Spot {
-  Spot { x: number(attribute(svg, "width")), y: number(attribute(svg, "height")) }
+// The left and right ends of a text, whose letters are about half as wide as they're high.
+fn Mark.span(self) -> (F64, F64) {
+  width = F64(@words.char_count()) * @size * 0.5
+  left = @spot().x
+    - width * match @anchor {
+      "start" => 0.0
+      "middle" => 0.5
+      else => 1.0
+    }
+
+  (left, left + width)
+}
+
+// A text rises from its spot by its size.
+fn Mark.covers(self, other: Mark) -> Bool {
+  @spot().y - @size < other.spot().y
+    and other.spot().y - other.size < @spot().y
+    and @span().0 < other.span().1
+    and other.span().0 < @span().1
+}
+
+// Every mark can be seen and is on the page, each panel is below the one before, and no words are
+// written over others.
+pub fn expect_legible(svg: Str) {
+  width = number(attribute(svg, "width"))
+  height = number(attribute(svg, "height"))
+  var floor = 0.0
+  for panel in panels(svg) {
+    expect panel.marks.all(mark => mark.size >= 0.3 and mark.opacity > 0.0)
+    spots = panel.marks.flat_map(mark => mark.spots)
+    expect spots.all(spot => 0.0 < spot.x < width and floor < spot.y < height)
+    floor = spots.map(spot => spot.y).max() else panic("a panel has marks")
+    texts = panel.all("text")
+    for at, text in texts {
+      expect 0.0 < text.span().0 and text.span().1 < width
+      expect texts[..at].first_where(other => text.covers(other))?.words is none
+    }
+  }
 }
 
 pub fn panel(svg: Str, heading: Str) -> Panel {

@@ -101,6 +101,7 @@ fn expect_drawn(model: Market, count: worst.Count) {
   }
 
   page = chart.render("", history, supplied, count)
+  picture.expect_legible(page)
   if model.episodes().is_empty() {
     expect not page.contains("The recoveries")
     return
@@ -162,4 +163,8 @@ test "it shows them in days, months or years" {
   gap = each(market.Gap.all)
   closes = sample_beside([6, 5, 4, 3, 2, 1, 1, 2, 3, 4, 5, 6]).closes
   expect_drawn(Market { closes: closes.map(close => Close { ..close, gap }) }, 6)
+}
+
+test "a benchmark that recovers long after the fund is followed to the end" {
+  expect_drawn(sample_beside([6, 3, 3, 3, 3, 3, 3, 3, 3, 3, 3, 6]), 6)
 }

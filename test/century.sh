@@ -16,7 +16,8 @@ awk 'BEGIN {
 
 "$PROGRAM" fund.csv --list > list.csv
 test "$(wc -l < list.csv)" -eq 2
-grep -q '^1,1925-12-31,[-0-9]*,2025-12-31,36525,33.33,' list.csv
+low=$(tail -n +2 fund.csv | sort -s -t, -k2,2n | awk -F, 'NR == 1 { print $1 }')
+grep -q "^1,1925-12-31,$low,2025-12-31,36525,33.33," list.csv
 
 "$PROGRAM" fund.csv -o chart.svg
 grep -q 'recovered in 100.0 years' chart.svg

@@ -22,6 +22,14 @@ printf 'date,value,contribution,payout\n2020-01-31,100,,\n2020-02-29,70,,10\n' >
 expect_exit 0 "$PROGRAM" fund.csv --list -o list.csv
 expect_text list.csv '1,2020-01-31,2020-02-29,,,20.00,-20.00,0.00,10.00,-30.00'
 
+# An input isn't overwritten under another name.
+ln -s fund.csv soft.csv
+ln fund.csv hard.csv
+for name in soft.csv hard.csv; do
+  expect_exit 2 "$PROGRAM" fund.csv -o "$name"
+  expect_text err 'would overwrite fund.csv'
+done
+
 expect_exit 2 "$PROGRAM" missing
 expect_text err 'no such file or folder'
 
