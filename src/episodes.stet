@@ -92,6 +92,8 @@ fn divide(standings: [Standing]) -> List<Episode> {
   var episodes = List<Episode>(), peak: Size = 0
   for date in 1..standings.size {
     invariant peak < date and standings[date - 1].peak == peak
+
+    // The episodes so far have all ended by the latest peak, which keeps the next one apart.
     invariant every episode in episodes {
       is_run(standings, episode) and episode.recovery is some(recovery) and recovery <= peak
     }

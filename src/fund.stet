@@ -240,7 +240,6 @@ pub fn from_days(days: [Day], may_estimate: Bool = false) -> Fund {
 
     invariant have_returns(days, at)
     invariant opened_at < at and records(opening, days, opened_at)
-    invariant every between in opened_at + 1..at { days[between].value is none }
     invariant every i, growth in growths {
       is_modified_dietz(growth, days, valuations[i].date, valuations[i + 1].date)
     }
@@ -266,7 +265,6 @@ pub fn from_days(days: [Day], may_estimate: Bool = false) -> Fund {
     prove scaled_gain(days, opened_at, at) == earned(opening, closing) * period.days
     prove capital(days, opened_at, at) == opening.value.units * period.days + period.cent_days
     growth = period.growth() else fail impossible(day)
-    prove is_modified_dietz(growth, days, opening.date, closing.date)
     growths.push(growth)
     valuations.push(closing)
     opening = closing

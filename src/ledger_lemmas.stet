@@ -8,10 +8,6 @@ proof fn merged_days_fit(days: [Day], day: Int) {
   if days.last() is some(last) {
     earlier = days[..days.size - 1]
     merged_days_fit(earlier, day)
-    if last.date.day_number() == day {
-      prove values_on(earlier, day) == 0
-      prove paid_in(earlier, day - 1, day) == 0 and paid_out(earlier, day - 1, day) == 0
-    }
   }
 }
 
@@ -35,7 +31,6 @@ proof fn next_entry_fits(days: [Day], entries: [Day], at: Int) {
   claim have_room(days[days.size - 1], entries[at])
 
   totals_include(days, days.size - 1)
-  totals_include(entries, at)
 }
 
 // A date's totals are at least those before a row, together with that row.

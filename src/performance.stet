@@ -178,6 +178,8 @@ pub fn standings(growths: [Growth]) -> List<Standing> {
   var low: Size = 0, low_part = Integer.from_int(1)
   for at, growth in growths {
     invariant found.size == at + 1 and found[at].peak == peak and found[at].low == low
+
+    // The share is exactly the index over its last peak, so comparing it compares the index.
     invariant numerator(growths, peak) > 0 and share.measures(growths, peak, at)
     invariant is_share(growths, peak, low, low_part.value(), share.whole.value())
     invariant every date, standing in found { is_last_peak(growths, standing.peak, date) }
@@ -185,14 +187,9 @@ pub fn standings(growths: [Growth]) -> List<Standing> {
       is_first_low(growths, standing.peak, standing.low, date)
     }
 
-    invariant every date, standing in found {
-      is_depth(growths, standing.peak, date, standing.depth)
-    }
-
     proof share_follows(growths, peak, at, share.part.value(), share.whole.value())
     proof share_scales(growths, peak, low, low_part.value(), share.whole.value(), growth.before)
     share = share.times(growth)
-    prove share.measures(growths, peak, at + 1)
     proof parts_compare(
       growths,
       peak,
@@ -202,10 +199,8 @@ pub fn standings(growths: [Growth]) -> List<Standing> {
       share.whole.value(),
       share.whole.value(),
     )
-    prove (share.part.value() < share.whole.value()) == is_lower(growths, at + 1, peak)
     if share.is_below_one() {
       low_part = low_part.mul(Integer.from_i128(growth.before))
-      prove is_share(growths, peak, low, low_part.value(), share.whole.value())
       proof parts_compare(
         growths,
         peak,

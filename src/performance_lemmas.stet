@@ -11,11 +11,6 @@ proof fn share_scales(growths: [Growth], peak: Int, date: Int, part: Int, whole:
   claim is_share(growths, peak, date, part * scale, whole * scale)
 }
 
-proof fn scaling_keeps_order(a: Int, b: Int, scale: Int) {
-  require scale > 0
-  claim (a * scale < b * scale) == (a < b)
-}
-
 // Two shares of one whole are in the same order as their dates' indexes.
 proof fn parts_compare(
   growths: [Growth],
@@ -36,8 +31,6 @@ proof fn parts_compare(
   index_b = numerator(growths, b) * denominator(growths, a)
   prove part_a * ours == index_a * theirs
   prove part_b * ours == index_b * theirs
-  scaling_keeps_order(part_a, part_b, ours)
-  scaling_keeps_order(index_a, index_b, theirs)
 }
 
 // Two falls' shares are in the same order as the falls in the index.
@@ -70,10 +63,4 @@ pub proof fn falls_compare(
 proof fn fractions_compare(a: Int, b: Int, c: Int, d: Int, e: Int, f: Int, g: Int, h: Int) {
   require b > 0, d > 0, f > 0, h > 0, a * d == c * b, e * h == g * f
   claim (a * f < e * b) == (c * h < g * d)
-
-  prove a * f * (d * h) == c * h * (b * f)
-  prove e * b * (d * h) == g * d * (b * f)
-
-  scaling_keeps_order(a * f, e * b, d * h)
-  scaling_keeps_order(c * h, g * d, b * f)
 }

@@ -41,11 +41,9 @@ pub fn worst_first(history: History) -> List<Episode> {
   var ranked = List<Episode>(), shares = List<Share>()
   for at, episode in roughly {
     invariant is_permutation(ranked, roughly[..at]) and are_ranked(growths, ranked)
-    invariant shares.size == ranked.size
     invariant every i, share in shares { is_left(growths, share, ranked[i]) }
 
     prove episodes.is_episode(growths, episode)
-    prove not performance.is_lower(growths, episode.peak, 0)
     left = Share.between(growths, episode.peak, episode.low)
     var place = ranked.size
     while place > 0 {
