@@ -7,6 +7,10 @@
 - **Which stretch of the benchmark goes beside an episode?** The spec doesn't say. It's the same
   stretch of the calendar, measured from the fund's peak, and not the benchmark's own worst falls.
 - **When does a recovery time start?** Here it runs from the peak, and not from the low point.
+- **Should an estimate be allowed to say that everything was lost?** After a large payment between
+  valuations, Modified Dietz can give −100% for a fund that still has money: 100, then 100 paid in
+  halfway, then 50. The index then stays at zero, and a closing value under 50 is refused. A
+  valuation on the payment's date settles it.
 
 ## Rules that must always hold
 1. Money paid in or out never creates a loss or a recovery by itself.
@@ -29,6 +33,7 @@
 - If the index stays level at a peak, the episode starts on the last of those dates. The date that
   ends one episode can be the peak of the next.
 - The worst episode is the deepest. The earlier wins a tie, both between episodes and between lows.
+  Only an exact tie counts, even if two depths are shown alike.
 - The benchmark is read at its latest level as of each valuation, so both are seen equally often.
   If it has no level for a peak's own date, the chart names the earlier date that it used.
 - The benchmark's recovery is its first return to its starting level after its deepest fall, which
