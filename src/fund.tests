@@ -166,3 +166,24 @@ test "payments on any days, with no gain or loss, leave an estimated index flat"
   rows.push("{held},,")
   expect daily_fund(rows, may_estimate: true).growths.all(growth => growth == flat)
 }
+
+// The fund is valued on the 1st and the 31st, and money moves on one day in between.
+fn estimated_month(opening: Int, day: Int, payment: Int, closing_row: Str) -> Fund {
+  var rows: List<Text> = List.filled(31, ",,")
+  rows[0] = "{opening},,"
+  rows[day - 1] = ",{max(payment, 0)},{max(-payment, 0)}"
+  rows[30] = closing_row
+  daily_fund(rows, may_estimate: true)
+}
+
+test "a fund that starts between valuations doesn't have its 2% loss estimated at 20%" {
+  expect estimated_month(0, 28, 100, "98,,") fails Mistake { line: 32, .. }
+}
+
+test "a fund that's paid out in full doesn't have its 2% gain estimated at 143%" {
+  expect estimated_month(100, 2, -102, "0,,") fails Mistake { line: 32, .. }
+}
+
+test "a fund that still has money isn't estimated to have lost everything" {
+  expect estimated_month(100, 16, 100, "50,,") fails Mistake { line: 32, .. }
+}
