@@ -86,6 +86,13 @@ spec fn cents_of(day: Day) -> Int {
   if day.value is some(value) { value.units } else { 0 }
 }
 
+// What the fund held on a valuation's date, before that day's payments.
+spec fn held_on(day: Day) -> Int { cents_of(day) - net_payment(day) }
+
+spec fn has_nothing_left(days: [Day], date: Date) -> Bool {
+  any day in days { day.date == date and held_on(day) == 0 }
+}
+
 // What the investments made in a period, times its length, to match `capital`.
 spec fn scaled_gain(days: [Day], from: Int, to: Int) -> Int {
   if not 0 <= from < to < days.size { return 0 }
@@ -212,6 +219,13 @@ pub fn from_days(days: [Day], may_estimate: Bool = false) -> Fund {
   claim if succeeds {
     every i, growth in result.growths {
       is_modified_dietz(growth, days, result.valuations[i].date, result.valuations[i + 1].date)
+    }
+  }
+
+  // The index never comes back from zero, so not even an estimate sends it there with money left.
+  claim if succeeds {
+    every i, growth in result.growths {
+      growth.after > 0 or has_nothing_left(days, result.valuations[i + 1].date)
     }
   }
 

@@ -187,3 +187,44 @@ test "a fund that's paid out in full doesn't have its 2% gain estimated at 143%"
 test "a fund that still has money isn't estimated to have lost everything" {
   expect estimated_month(100, 16, 100, "50,,") fails Mistake { line: 32, .. }
 }
+
+// Whether some value of the fund, just before its one payment, would make this the true return.
+// `held` is what it had at the end, before that day's payments.
+fn is_possible(growth: Growth, opening: Int, payment: Int, held: Int) -> Bool {
+  if opening == 0 {
+    return payment > 0 and growth.after * payment == growth.before * held
+  }
+
+  if held == 0 {
+    return growth.after * opening == growth.before * max(-payment, 0)
+  }
+
+  // Otherwise it was never wiped out, and the change in value overstates the return just when the
+  // payment was inward.
+  held > 0 and growth.after > 0 and (growth.after * opening < growth.before * held) == (payment > 0)
+}
+
+test "an estimate is a return that the fund could really have had" {
+  opening = each(0..=4)
+  payment = each(-5, -3, -2, -1, 1, 2, 4)
+  closing = each(0..=4)
+  (paid_in, paid_out) = each((0, 0), (1, 0), (0, 1))
+  held = closing - paid_in + paid_out
+  fund = estimated_month(
+    opening,
+    each(2, 16, 30),
+    payment,
+    "{closing},{paid_in},{paid_out}",
+  ) catch _ {
+    // Only an empty fund, or a payment that's large beside it, is a reason to refuse.
+    expect opening == 0 or held <= max(payment, 0) or -payment > opening
+    return
+  }
+
+  growth = fund.growths[0]
+  expect if held == opening + payment {
+    growth == flat
+  } else {
+    is_possible(growth, opening, payment, held)
+  }
+}
