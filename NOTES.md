@@ -7,10 +7,11 @@
 - **Which stretch of the benchmark goes beside an episode?** The spec doesn't say. It's the same
   stretch of the calendar, measured from the fund's peak, and not the benchmark's own worst falls.
 - **When does a recovery time start?** Here it runs from the peak, and not from the low point.
-- **Should an estimate be allowed to say that everything was lost?** After a large payment between
-  valuations, Modified Dietz can give −100% for a fund that still has money: 100, then 100 paid in
-  halfway, then 50. The index then stays at zero, and a closing value under 50 is refused. A
-  valuation on the payment's date settles it.
+- **How large a payment may an estimate span?** Any size is allowed if the fund has money at both
+  ends, but one that's most of the fund can magnify a small gain or loss, and so move a recovery.
+  100, then 97 paid out the next day, then 1 at the month's end is estimated at −33%, though only 2
+  was lost. 100, then 100 paid in halfway, then 50.01 is −99.99%. The alternative is to demand a
+  value on the date of any payment above some share of the fund, such as 10%.
 
 ## Rules that must always hold
 1. Money paid in or out never creates a loss or a recovery by itself.
@@ -28,6 +29,8 @@
 - Payments before the first valuation or after the last are refused, even with `--estimate`. Those
   on the first valuation's date are taken to be in its value already.
 - A gain on an empty fund is refused, and so is a loss of more than there was.
+- A gain or a loss isn't estimated for a period that starts or ends with the fund empty, and a total
+  loss is never estimated. Those ledgers are refused until the payments' dates have values.
 - After a total loss the index stays at zero, whatever is paid in later.
 - Headings can be in any order or case, and other columns are ignored.
 - If the index stays level at a peak, the episode starts on the last of those dates. The date that

@@ -127,6 +127,13 @@ spec fn is_ratio(growth: Growth, gain: Int, base: Int) -> Bool {
 // Nothing was gained or lost, or else there was some capital, and no more than that was lost.
 spec fn has_return(gain: Int, base: Int) -> Bool { gain == 0 or (base > 0 and -gain <= base) }
 
+// An estimate of a gain or a loss needs money in the fund at both ends, and can't be a total loss.
+spec fn has_estimate(days: [Day], from: Int, to: Int) -> Bool {
+  gain = scaled_gain(days, from, to)
+  gain == 0
+    or (cents_of(days[from]) > 0 and held_on(days[to]) > 0 and -gain < capital(days, from, to))
+}
+
 // A ledger that gives true returns, or estimated ones if they're allowed.
 spec fn is_sound(days: [Day], may_estimate: Bool) -> Bool {
   days.size >= 2
@@ -144,6 +151,7 @@ spec fn have_returns(days: [Day], end: Int) -> Bool {
     every from in 0..to {
       if is_period(days, from, to) {
         has_return(scaled_gain(days, from, to), capital(days, from, to))
+          and (to == from + 1 or has_estimate(days, from, to))
       }
     }
   }
@@ -192,6 +200,16 @@ fn Period.growth(self) -> Growth? {
   after = before + gain * @days
   if before <= 0 or after < 0 { return none }
   Growth { before, after }
+}
+
+// Modified Dietz spreads the gain over the whole period. If the fund was empty at either end, that
+// multiplies the return by days on which nothing was invested. And if there's money left, a total
+// loss is only the method breaking down.
+fn Period.estimate(self, closing_day: Day) -> Growth? {
+  growth = try @growth()
+  if growth.after == growth.before { return growth }
+  held = @closing.value - closing_day.contribution + closing_day.payout
+  if @opening.value > 0 and held > 0 and growth.after > 0 { growth } else { none }
 }
 
 pub fn from_days(days: [Day], may_estimate: Bool = false) -> Fund {
@@ -278,7 +296,12 @@ pub fn from_days(days: [Day], may_estimate: Bool = false) -> Fund {
     proof payments_between(days, opened_at, at)
     prove scaled_gain(days, opened_at, at) == earned(opening, closing) * period.days
     prove capital(days, opened_at, at) == opening.value.units * period.days + period.cent_days
-    growth = period.growth() else fail impossible(day)
+    growth = if at == opened_at + 1 {
+      period.growth() else fail impossible(day)
+    } else {
+      period.estimate(day) else fail beyond_estimating(day, opening.date)
+    }
+
     growths.push(growth)
     valuations.push(closing)
     opening = closing
@@ -332,5 +355,13 @@ fn impossible(day: Day) -> Mistake {
   Mistake {
     line: day.line,
     message: "no return fits this value: it's a gain on nothing, or a loss of more than everything",
+  }
+}
+
+fn beyond_estimating(day: Day, start: Date) -> Mistake {
+  Mistake {
+    line: day.line,
+    message: "the return from {start} to this value can't be estimated: "
+      + "add values on the dates between when money moved",
   }
 }

@@ -100,21 +100,27 @@ type Verdict = returns(List<(Int, Int)>) | refused(Int)
 // The model doesn't weight the payments. It adds up what was invested on each night of a period.
 fn judge(steps: [Step], opening: Int, may_estimate: Bool) -> Verdict {
   var found = List<(Int, Int)>(), invested = opening, capital = 0, nights = 0
+  var began_empty = opening == 0, is_estimate = false
   for at in 1..steps.size {
     capital += invested
     nights += 1
     invested += steps[at].net()
     value = steps[at].value else {
       if steps[at].has_payment() and not may_estimate { return :refused(at) }
+      is_estimate = is_estimate or steps[at].has_payment()
       continue
     }
 
     gain = (value - invested) * nights
     if gain != 0 and (capital <= 0 or -gain > capital) { return :refused(at) }
+    hits_zero = began_empty or value <= steps[at].net() or -gain == capital
+    if gain != 0 and is_estimate and hits_zero { return :refused(at) }
     found.push(if gain == 0 { (0, 1) } else { (gain, capital) })
     invested = value
     capital = 0
     nights = 0
+    began_empty = value == 0
+    is_estimate = false
   }
 
   :returns(found)

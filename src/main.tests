@@ -103,6 +103,20 @@ test "a return is estimated only on request, and the chart says so" with scenari
   })
 }
 
+test "a return that can't be estimated needs a value on the payment's date" with scenarios {
+  with_tool(() => {
+    launch = "date,value,contribution,payout\n2019-12-31,0,,\n2020-01-28,,100,\n2020-01-31,98,,\n"
+    write_file("new.csv", launch)
+    expect run_command("new.csv --estimate") == failure(
+      1,
+      "new.csv, line 4: the return from 2019-12-31 to this value can't be estimated: "
+        + "add values on the dates between when money moved",
+    )
+    write_file("new.csv", "{launch}2020-01-28,100,,\n")
+    expect run_command("new.csv --estimate").stdout.contains(">#1: −2.0%<")
+  })
+}
+
 test "each failure has its message and exit code" with scenarios {
   with_tool(() => {
     write_file("bad.csv", "date,value,contribution,payout\n2020-13-01,1,,\n")
