@@ -67,6 +67,12 @@ test "a fall between two valuations isn't seen" {
   expect benchmark.compare(january(1), january(5)) is some(found) and found.track.depth == 0.25
 }
 
+test "Friday's quotes take as long to recover as a fund that's valued on Sundays" {
+  fridays = "date,level\n2020-01-03,100\n2020-01-10,90\n2020-01-17,100\n"
+  found = read(fridays, valued_on([5, 12, 19])).compare(january(5), january(19))
+  expect found?.track.days_to_recover == 14
+}
+
 test "a bad benchmark is refused" {
   valuations = valued_on([1, 2])
   level = each("0", "-1", "", "inf", "NaN", "1e999")
