@@ -84,13 +84,36 @@ test "a bad benchmark is refused" {
 type Level = Int where 1 <= it <= 6
 type Levels = List<Level> where it.size <= 28
 
-test "a fund that holds the benchmark has the same tracks" (rest: Levels) {
-  var levels: List<Int> = [3, 2]
-  for level in rest { levels.push(level) }
-  history = History(daily_fund(levels.map(level => "{level},,")))
+fn expect_same_tracks(rows: [Text], levels: [Int]) {
+  history = History(daily_fund(rows))
   benchmark = read(daily(levels), history.fund.valuations)
   for episode in history.drawdowns.episodes {
     found = benchmark.compare(history.date(episode.peak), history.date(history.end(episode)))
     expect found?.track == track.of_fund(history, episode)
   }
+}
+
+test "a fund that holds the benchmark has the same tracks" (rest: Levels) {
+  var levels: List<Int> = [3, 2]
+  for level in rest { levels.push(level) }
+  expect_same_tracks(levels.map(level => "{level},,"), levels)
+}
+
+// The fund is valued every third day, at a level that was quoted up to two days before.
+type Lag = Int where 0 <= it <= 2
+type LaggedLevels = List<(Level, Lag)> where it.size <= 8
+
+test "it has them however long before each valuation the benchmark is quoted" (
+  first_lags: (Lag, Lag),
+  rest: LaggedLevels,
+) {
+  var closes: List<(Level, Lag)> = [(3, first_lags.0), (2, first_lags.1)]
+  closes.extend(rest)
+  var rows = List<Text>(), levels = List<Int>()
+  for (level, lag) in closes {
+    rows += [",,", ",,", "{level},,"]
+    levels += List.filled_by(3, at => if at == 2 - lag { Int(level) } else { 0 })
+  }
+
+  expect_same_tracks(rows, levels)
 }
