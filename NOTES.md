@@ -38,7 +38,8 @@
 - The worst episode is the deepest. The earlier wins a tie, both between episodes and between lows.
   Only an exact tie counts, even if two depths are shown alike.
 - The benchmark is read at its latest level as of each valuation, so both are seen equally often.
-  If it has no level for a peak's own date, the chart names the earlier date that it used.
+  If it has no level for a peak's own date, the chart names the earlier date that it used. Its times
+  still run from the fund's peak, to the first valuation that sees each level.
 - The benchmark's recovery is its first return to its starting level after its deepest fall, which
   may come after the fund's. Above that level it's drawn on the waterline, and if it never fell it
   has no line. An episode that it doesn't cover says "no data".

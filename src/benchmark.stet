@@ -6,30 +6,36 @@ import ./track { Sample, Track }
 
 data Quote { line: Int, date: Date, level: F64 }
 
-// The quotes are in date order.
-pub type Benchmark { quotes: List<Quote> }
+// A quote, and the date of the first valuation that saw it.
+data Sighting { date: Date, level: F64, quoted_on: Date }
+
+// The sightings are in date order.
+pub type Benchmark { sightings: List<Sighting> }
 
 // What the benchmark did during an episode, between its quotes on these two dates.
 pub data Comparison { from: Date, to: Date, track: Track }
 
-// Keeps only the latest quote as of each valuation. A daily benchmark would otherwise show lows and
-// recoveries that a fund valued each month can't.
+// Keeps only the latest quote as of each valuation, and times it by that valuation. A daily
+// benchmark would otherwise show lows and recoveries that a fund valued each month can't.
 pub fn read(text: Str, valuations: [Valuation]) -> Benchmark {
   quotes = read_quotes(text)
-  var kept = List<Quote>()
+  var sightings = List<Sighting>()
   for valuation in valuations {
-    if latest(quotes, valuation.date) is some(at) { kept.push(quotes[at]) }
+    known = quotes[..quotes.partition_point(quote => quote.date <= valuation.date)]
+    if known.last() is some(quote) {
+      sightings.push(Sighting { date: valuation.date, level: quote.level, quoted_on: quote.date })
+    }
   }
 
-  kept.dedup()
-  if kept.size < 2 {
+  sightings.dedup_by(sighting => sighting.quoted_on)
+  if sightings.size < 2 {
     fail Mistake {
       line: none,
       message: "the benchmark doesn't cover any two of the fund's valuations",
     }
   }
 
-  Benchmark { quotes: kept }
+  Benchmark { sightings }
 }
 
 fn read_quotes(text: Str) -> List<Quote> {
@@ -55,42 +61,43 @@ fn read_quotes(text: Str) -> List<Quote> {
   quotes
 }
 
-// Finds the last quote on or before the date.
-fn latest(quotes: [Quote], date: Date) -> Size? {
-  Size.of(quotes.partition_point(quote => quote.date <= date) - 1)
+// Finds the last sighting on or before the date.
+fn Benchmark.latest(self, date: Date) -> Size? {
+  Size.of(@sightings.partition_point(sighting => sighting.date <= date) - 1)
 }
 
 // Measures the benchmark against where it stood at `start`, through its deepest fall to the first
 // quote that's level again. A fall that's still going at `end` is followed past it. Returns none
 // if the benchmark has no quote by `start`, or none between then and `end`.
 pub fn Benchmark.compare(self, start: Date, end: Date) -> Comparison? {
-  first = try latest(@quotes, start)
-  var last = try latest(@quotes, end)
+  first = try @latest(start)
+  var last = try @latest(end)
   if last == first { return none }
-  base = @quotes[first].level
-  while @quotes[last].level < base and last + 1 < @quotes.size { last += 1 }
+  seen = @sightings
+  base = seen[first].level
+  while seen[last].level < base and last + 1 < seen.size { last += 1 }
 
-  low = first + (@quotes[first..=last].find_min_by(quote => quote.level) else panic("it has two"))
+  low = first + (seen[first..=last].find_min_by(each => each.level) else panic("it has two"))
   var days_to_recover: Int? = none
-  if low > first and @quotes[low..=last].find_where(quote => quote.level >= base) is some(steps) {
+  if low > first and seen[low..=last].find_where(each => each.level >= base) is some(steps) {
     last = low + steps
-    days_to_recover = time.days_between(start, @quotes[last].date)
+    days_to_recover = time.days_between(start, seen[last].date)
   }
 
   var samples: List<Sample> = [Sample { days: 0, depth: 0.0 }]
-  for quote in @quotes[first + 1..=last] {
-    samples.push(Sample { days: time.days_between(start, quote.date), depth: quote.depth(base) })
+  for each in seen[first + 1..=last] {
+    samples.push(Sample { days: time.days_between(start, each.date), depth: each.depth(base) })
   }
 
   Comparison {
-    from: @quotes[first].date,
-    to: @quotes[last].date,
-    track: Track { samples, depth: @quotes[low].depth(base), days_to_recover },
+    from: seen[first].quoted_on,
+    to: seen[last].quoted_on,
+    track: Track { samples, depth: seen[low].depth(base), days_to_recover },
   }
 }
 
 // As in the first panel, anything above the starting level lies on the waterline.
-fn Quote.depth(self, base: F64) -> F64 {
+fn Sighting.depth(self, base: F64) -> F64 {
   if @level < base { (base - @level) / base } else { 0.0 }
 }
 
