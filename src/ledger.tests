@@ -41,6 +41,10 @@ test refused_line {
   "2020-01-31,,,10000000000000000\n2020-01-31,,,0.01" => 3
 }
 
+test "a point between thousands, or a spreadsheet's rounded figure, isn't taken for an amount" {
+  expect refused_line(each("2020-01-31,1,,5.000", "2020-01-31,1.23457E+11,,")) == 2
+}
+
 test "a date on which nothing happened is left out" {
   expect read("{heading}2020-01-31,,0,\n").is_empty()
 }
