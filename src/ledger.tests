@@ -45,6 +45,24 @@ test "a point between thousands, or a spreadsheet's rounded figure, isn't taken 
   expect refused_line(each("2020-01-31,1,,5.000", "2020-01-31,1.23457E+11,,")) == 2
 }
 
+test "an amount is read just when it's written in full, with at most two decimals" {
+  whole = each("0", "7", "012", "450")
+  decimals = each("", ".", ".0", ".5", ".00", ".25", ".000", ".250", ".255", ".2500")
+  ending = each("", "e0", "e3", "E+11", "E-1", "k")
+  var cells: List<Text> = ["1", "1", "1"]
+  column = each(0..3)
+  cells[column] = "{whole}{decimals}{ending}"
+  row = "2020-01-31,{cells.join(",")}"
+  if decimals.size > 3 or not ending.is_empty() {
+    expect refused_line(row) == 2
+    return
+  }
+
+  day = read("{heading}{row}")[0]
+  amounts: List<Amount?> = [day.value, day.contribution, day.payout]
+  expect amounts[column]?.units == "{whole}{decimals.trim_prefix(".").pad_end(2, '0')}".to_int()
+}
+
 test "a date on which nothing happened is left out" {
   expect read("{heading}2020-01-31,,0,\n").is_empty()
 }
