@@ -25,6 +25,7 @@
 
 ## Other rules
 - An amount is from 0 to 10^16, with at most two decimals, and so are the totals paid in and out.
+  It's written in full, so `5.000` and `1.2E+11` are refused.
 - Payments on one date are added up, but two values or two benchmark levels for a date are refused.
 - Payments before the first valuation or after the last are refused, even with `--estimate`. Those
   on the first valuation's date are taken to be in its value already.

@@ -164,8 +164,18 @@ fn read_entry(row: Row) -> Day {
 fn read_amount(row: Row, column: Str) -> Amount? {
   cell = row.cell(column)
   if cell.is_empty() { return none }
-  if Money.read(cell) is some(money) and Amount.of(money) is some(amount) { return amount }
-  fail row.mistake("{column} must be an amount from 0 to 10^16 with at most two decimals")
+  if is_in_full(cell) and Money.read(cell) is some(money) and Amount.of(money) is some(amount) {
+    return amount
+  }
+
+  fail row.mistake("{column} must be from 0 to 10^16, written in full with at most two decimals")
+}
+
+// `Money.read` alone would take 5.000, which may mean five thousand, and 1.23457E+11, which a
+// spreadsheet has rounded.
+fn is_in_full(number: Str) -> Bool {
+  decimals = number.cut('.').1 else ""
+  decimals.size <= 2 and not number.bytes.any(byte => byte.is_letter())
 }
 
 fn Day.merge(edit self, entry: Day) {
