@@ -21,6 +21,11 @@ test "a spreadsheet's export is read" {
   ) == [Day { line: 2, date: date("2020-01-31"), value: 7, payout: 3 }]
 }
 
+test "two columns of notes are ignored, as one is" {
+  expect read("date,value,Note,contribution,payout,Note\n2020-01-31,7,audited,,3,late\n")
+    == [Day { line: 2, date: date("2020-01-31"), value: 7, payout: 3 }]
+}
+
 test "a misspelled column isn't taken for an empty one" {
   expect read("date,value,contribution,payouts\n") fails Mistake {
     line: none,
