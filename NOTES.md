@@ -33,7 +33,7 @@
 - A gain or a loss isn't estimated for a period that starts or ends with the fund empty, and a total
   loss is never estimated. Those ledgers are refused until the payments' dates have values.
 - After a total loss the index stays at zero, whatever is paid in later.
-- Headings can be in any order or case, and other columns are ignored.
+- Headings can be in any order or case, and other columns are ignored. A needed one can't repeat.
 - If the index stays level at a peak, the episode starts on the last of those dates. The date that
   ends one episode can be the peak of the next.
 - The worst episode is the deepest. The earlier wins a tie, both between episodes and between lows.

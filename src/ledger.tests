@@ -42,6 +42,7 @@ test refused_line {
   "2020-01-31,1,,-1"                  => 2
   "2020-01-31,1,ten,"                 => 2
   "2020-01-31,1,000,,"                => 2
+  "2020-01-31,1,5"                    => 2
   "2020-01-31,1,,\n2020-01-31,1,,"    => 3
   "2020-01-31,,,10000000000000000\n2020-01-31,,,0.01" => 3
 }

@@ -15,25 +15,36 @@ pub fn rows(text: Str, columns: [Str]) -> List<Row> {
   }
 }
 
+// The heading is read as a plain row, since `csv.named_reader` would refuse a repeated name even
+// among the columns that are ignored.
 fn read_rows(text: Str, columns: [Str]) -> List<Row> {
-  var reader = csv.named_reader(text, ',')
-  reader.rename_columns(name => name.trim().lower_ascii())
-  if columns.first_where(column => not reader.names.any(name => name == column)) is some(missing) {
-    fail Mistake {
-      line: none,
-      message: "there's no {missing} column (the heading needs {columns.join(",")})",
-    }
+  var reader = csv.reader(text, ',')
+  names: List<Text> = if reader.next() {
+    reader.row.map(name => name.trim().lower_ascii())
+  } else {
+    []
   }
+
+  places = columns.map(column => {
+    if names.count(name => name == column) > 1 {
+      fail Mistake { line: reader.line, message: "there's more than one {column} column" }
+    }
+
+    names.find_where(name => name == column) else fail Mistake {
+      line: none,
+      message: "there's no {column} column (the heading needs {columns.join(",")})",
+    }
+  })
 
   var found = List<Row>()
   while reader.next() {
-    if reader.row.all(cell => cell.is_blank()) { continue }
-    var cells = Map<Text, Text>()
-    for column in columns {
-      cell = reader.get(column) else panic("the heading has every column")
-      cells[column] = cell.trim()
+    if reader.row.size != names.size {
+      fail csv.ParseError { line: reader.line, kind: :wrong_cell_count }
     }
 
+    if reader.row.all(cell => cell.is_blank()) { continue }
+    var cells = Map<Text, Text>()
+    for at, column in columns { cells[column] = reader.row[places[at]].trim() }
     found.push(Row { line: reader.line, cells })
   }
 
