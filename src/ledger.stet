@@ -57,7 +57,9 @@ spec fn values_on(rows: [Day], day: Int) -> Int {
   rows.count(row => row.date.day_number() == day and row.value is not none)
 }
 
-pub fn Day.is_blank(self) -> Bool { @value is none and @contribution == 0 and @payout == 0 }
+spec fn has_entry(day: Day) -> Bool { day.value is not none or day.contribution + day.payout > 0 }
+
+fn Day.is_blank(self) -> Bool { @value is none and @contribution == 0 and @payout == 0 }
 
 pub fn read(text: Str) -> List<Day> {
   claim if succeeds { are_in_order(result) }
@@ -95,7 +97,7 @@ pub fn merge(rows: [Day]) -> List<Day> {
   }
 
   claim if succeeds {
-    every day in result { not day.is_blank() }
+    every day in result { has_entry(day) }
   }
 
   var entries = rows.filter(row => not row.is_blank())
@@ -125,7 +127,7 @@ pub fn merge(rows: [Day]) -> List<Day> {
       if day.value is some(value) { has_value(rows, day.date, value) }
     }
 
-    invariant every day in days { not day.is_blank() }
+    invariant every day in days { has_entry(day) }
 
     spec today = entry.date.day_number()
     prove if can_merge(rows) { fits_one_day(rows, today) }
