@@ -3,9 +3,12 @@
 ## Open questions
 - **What about money that moves on a day with no valuation?** The return around it can't be known,
   and a guess can move a recovery date. So such a ledger is refused unless the user asks for an
-  estimate, and the chart then says that it's one. Should estimating be the default?
+  estimate, and the chart then says that it's one. Should estimating be the default? And should
+  `--list` mark its estimates too? Its columns are the same either way, so a saved list doesn't say.
 - **Which stretch of the benchmark goes beside an episode?** The spec doesn't say. It's the same
   stretch of the calendar, measured from the fund's peak, and not the benchmark's own worst falls.
+- **How old may the benchmark's level at a peak be?** Any age is used, and the chart names its date.
+  After a long gap in the file, that compares different stretches. It could say "no data" instead.
 - **When does a recovery time start?** Here it runs from the peak, and not from the low point.
 - **How large a payment may an estimate span?** Any size is allowed if the fund has money at both
   ends, but one that's most of the fund can magnify a small gain or loss, and so move a recovery.
