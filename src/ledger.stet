@@ -127,7 +127,7 @@ pub fn merge(rows: [Day]) -> List<Day> {
       if day.value is some(value) { has_value(rows, day.date, value) }
     }
 
-    invariant every day in days { has_entry(day) }
+    invariant every day in days { not day.is_blank() }
 
     spec today = entry.date.day_number()
     prove if can_merge(rows) { fits_one_day(rows, today) }
