@@ -43,6 +43,18 @@ fn failure(exit_code: u8, message: Str) -> CommandResult {
   CommandResult { exit_code, stderr: "underwater: {message}\n" }
 }
 
+fn write_ledger(rows: Str) {
+  write_file("fund.csv", "date,value,contribution,payout\n{rows}")
+}
+
+fn too_large(line: Int, date: Str) -> CommandResult {
+  failure(
+    1,
+    "fund.csv, line {line}: by {date}, payments had moved the fund by more than a quarter of its "
+      + "last value, which is too much to estimate: add a value on that date",
+  )
+}
+
 test "the episodes are listed, and an unfinished one has no recovery time" with scenarios {
   with_tool(() => {
     expect run_command("fund.csv --list") == CommandResult { stdout: listed }
@@ -114,6 +126,17 @@ test "a return that can't be estimated needs a value on the payment's date" with
     )
     write_file("new.csv", "{launch}2020-01-28,100,,\n")
     expect run_command("new.csv --estimate").stdout.contains(">#1: −2.0%<")
+  })
+}
+
+test "a large payout between valuations doesn't create a recovery" with scenarios {
+  with_tool(() => {
+    write_ledger("2019-12-31,1000,,\n2020-03-31,900,,\n2020-04-03,,,700\n2020-06-30,236,,\n")
+    expect run_command(each("fund.csv --estimate --list", "fund.csv --estimate"))
+      == too_large(4, "2020-04-03")
+
+    write_ledger("2019-12-31,1000,,\n2020-03-31,900,,\n2020-04-03,236,,700\n2020-06-30,236,,\n")
+    expect run_command("fund.csv --estimate").stdout.contains(">Fund: −10.0%, not yet recovered<")
   })
 }
 
