@@ -127,11 +127,22 @@ spec fn is_ratio(growth: Growth, gain: Int, base: Int) -> Bool {
 // Nothing was gained or lost, or else there was some capital, and no more than that was lost.
 spec fn has_return(gain: Int, base: Int) -> Bool { gain == 0 or (base > 0 and -gain <= base) }
 
+// The payments since the valuation at `from`, through this day, come to at most a quarter of it.
+spec fn is_within_quarter(days: [Day], from: Int, at: Int) -> Bool {
+  if not 0 <= from <= at < days.size { return false }
+  moved = days[from + 1..at + 1].sum(day => net_payment(day))
+  -cents_of(days[from]) <= 4 * moved <= cents_of(days[from])
+}
+
 // An estimate of a gain or a loss needs money in the fund at both ends, and can't be a total loss.
+// On no date in between may payments have moved the fund by more than a quarter.
 spec fn has_estimate(days: [Day], from: Int, to: Int) -> Bool {
   gain = scaled_gain(days, from, to)
-  gain == 0
-    or (cents_of(days[from]) > 0 and held_on(days[to]) > 0 and -gain < capital(days, from, to))
+  if gain == 0 { return true }
+  cents_of(days[from]) > 0
+    and held_on(days[to]) > 0
+    and -gain < capital(days, from, to)
+    and every at in from + 1..to { is_within_quarter(days, from, at) }
 }
 
 // A ledger that gives true returns, or estimated ones if they're allowed.

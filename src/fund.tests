@@ -100,7 +100,7 @@ type Verdict = returns(List<(Int, Int)>) | refused(Int)
 // The model doesn't weight the payments. It adds up what was invested on each night of a period.
 fn judge(steps: [Step], opening: Int, may_estimate: Bool) -> Verdict {
   var found = List<(Int, Int)>(), invested = opening, capital = 0, nights = 0
-  var began_empty = opening == 0, is_estimate = false
+  var began_with = opening, is_estimate = false, first_too_far: Int? = none
   for at in 1..steps.size {
     capital += invested
     nights += 1
@@ -108,19 +108,23 @@ fn judge(steps: [Step], opening: Int, may_estimate: Bool) -> Verdict {
     value = steps[at].value else {
       if steps[at].has_payment() and not may_estimate { return :refused(at) }
       is_estimate = is_estimate or steps[at].has_payment()
+      is_near = 3 * began_with <= 4 * invested <= 5 * began_with
+      if not is_near and first_too_far is none { first_too_far = at }
       continue
     }
 
     gain = (value - invested) * nights
     if gain != 0 and (capital <= 0 or -gain > capital) { return :refused(at) }
-    hits_zero = began_empty or value <= steps[at].net() or -gain == capital
+    hits_zero = began_with == 0 or value <= steps[at].net() or -gain == capital
     if gain != 0 and is_estimate and hits_zero { return :refused(at) }
+    if gain != 0 and first_too_far is some(day) { return :refused(day) }
     found.push(if gain == 0 { (0, 1) } else { (gain, capital) })
     invested = value
     capital = 0
     nights = 0
-    began_empty = value == 0
+    began_with = value
     is_estimate = false
+    first_too_far = none
   }
 
   :returns(found)
@@ -233,4 +237,35 @@ test "an estimate is a return that the fund could really have had" {
   } else {
     is_possible(growth, opening, payment, held)
   }
+}
+
+type Swing = Int where -40 <= it <= 40
+type Swings = List<Swing> where it.size <= 5
+
+// Payments that are made on consecutive days, early or late in the month, in a fund of 100.
+test "no payments make a gain or a loss look over a third larger, or over a fifth smaller" (
+  first: Swing,
+  rest: Swings,
+  is_early: Bool,
+  gain: Swing,
+) {
+  var payments: List<Swing> = [first], rows: List<Text> = List.filled(31, ",,"), held = 100
+  payments.extend(rest)
+  for at, payment in payments {
+    rows[at + if is_early { 1 } else { 24 }] = ",{max(payment, 0)},{max(-payment, 0)}"
+    held += payment
+  }
+
+  rows[0] = "100,,"
+  rows[30] = "{held + gain},,"
+  fund = daily_fund(rows, may_estimate: true) catch _ {
+    expect payments.sum(payment => payment.abs()) > 25
+    return
+  }
+
+  // Without the payments, the return would be `gain` percent.
+  growth = fund.growths[0]
+  shown = (growth.after - growth.before).abs() * 100
+  plain = growth.before * gain.abs()
+  expect 3 * shown <= 4 * plain and 5 * shown >= 4 * plain
 }
