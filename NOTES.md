@@ -10,11 +10,6 @@
 - **How old may the benchmark's level at a peak be?** Any age is used, and the chart names its date.
   After a long gap in the file, that compares different stretches. It could say "no data" instead.
 - **When does a recovery time start?** Here it runs from the peak, and not from the low point.
-- **How large a payment may an estimate span?** Any size is allowed if the fund has money at both
-  ends, but one that's most of the fund can magnify a small gain or loss, and so move a recovery.
-  100, then 97 paid out the next day, then 1 at the month's end is estimated at −33%, though only 2
-  was lost. 100, then 100 paid in halfway, then 50.01 is −99.99%. The alternative is to demand a
-  value on the date of any payment above some share of the fund, such as 10%.
 
 ## Rules that must always hold
 1. Money paid in or out never creates a loss or a recovery by itself.
@@ -25,6 +20,8 @@
 5. A fall in value is fully accounted for by investments, contributions and payouts.
 6. A ledger that can't give true returns is refused, with the line at fault. Nothing is guessed
    unless I ask.
+7. No gain or loss is estimated if payments between the two valuations ever moved the fund by more
+   than a quarter.
 
 ## Other rules
 - An amount is from 0 to 10^16, with at most two decimals, and so are the totals paid in and out.
@@ -35,6 +32,8 @@
 - A gain on an empty fund is refused, and so is a loss of more than there was.
 - A gain or a loss isn't estimated for a period that starts or ends with the fund empty, and a total
   loss is never estimated. Those ledgers are refused until the payments' dates have values.
+- A refusal for payments of over a quarter names the first such date, and the first line that moves
+  money on it. If the period is also refused for a reason above, that reason is given instead.
 - After a total loss the index stays at zero, whatever is paid in later.
 - Headings can be in any order or case, and other columns are ignored. A needed one can't repeat.
 - If the index stays level at a peak, the episode starts on the last of those dates. The date that

@@ -313,6 +313,10 @@ pub fn from_days(days: [Day], may_estimate: Bool = false) -> Fund {
       period.estimate(day) else fail beyond_estimating(day, opening.date)
     }
 
+    if growth.after != growth.before and find_large_move(days, opened_at, at) is some(large) {
+      fail too_large(days[large])
+    }
+
     growths.push(growth)
     valuations.push(closing)
     opening = closing
@@ -351,6 +355,25 @@ fn cent_days(between: [Day], end: Date) -> i128 {
   total
 }
 
+// Finds the first day between two valuations by which the payments, in less out, had moved the fund
+// by more than a quarter. An estimate across that could magnify a gain enough to end an episode.
+fn find_large_move(days: [Day], from: Size, to: Size) -> Size? {
+  proved require from < to < days.size
+  claim if result is some(at) { from < at < to and not is_within_quarter(days, from, at) }
+  claim every at in from + 1..(result else to) { is_within_quarter(days, from, at) }
+
+  opening = days[from].value else panic("a period opens with a value")
+  var moved: Money = 0
+  for at in from + 1..to {
+    invariant moved.units == days[from + 1..at].sum(day => net_payment(day))
+
+    moved += days[at].contribution - days[at].payout
+    if moved.abs() * 4 > opening { return at }
+  }
+
+  none
+}
+
 fn outside(day: Day, side: Str) -> Mistake {
   Mistake { line: day.line, message: "money moved on {day.date}, {side} valuation" }
 }
@@ -374,5 +397,13 @@ fn beyond_estimating(day: Day, start: Date) -> Mistake {
     line: day.line,
     message: "the return from {start} to this value can't be estimated: "
       + "add values on the dates between when money moved",
+  }
+}
+
+fn too_large(day: Day) -> Mistake {
+  Mistake {
+    line: day.line,
+    message: "by {day.date}, payments had moved the fund by more than a quarter of its last value, "
+      + "which is too much to estimate: add a value on that date",
   }
 }

@@ -42,15 +42,29 @@ test "a bridge splits a change in value by its cause" {
 }
 
 test "an estimate weights each payment by the time that was left" {
-  // The average capital is 100 + 40 * 3/4 - 20 * 1/4 = 125, so a loss of 25 is a fifth.
-  fund = daily_fund(["100,,", ",40,", ",,", ",,20", "90,,5", "99,,"], may_estimate: true)
+  // The average capital is 100 + 20 * 3/4 - 20 * 1/4 = 110, so a loss of 22 is a fifth.
+  fund = daily_fund(["100,,", ",20,", ",,", ",,20", "70,,8", "77,,"], may_estimate: true)
   expect fund.growths
-    == [Growth { before: 50000, after: 40000 }, Growth { before: 9000, after: 9900 }]
+    == [Growth { before: 44000, after: 35200 }, Growth { before: 7000, after: 7700 }]
   expect fund.is_estimated
 }
 
 test "payments alone leave an estimated index where it was" {
   expect daily_fund(["100,,", ",,100", ",900,", "893,,7"], may_estimate: true).growths == [flat]
+}
+
+test "payments may move a fund by a quarter of its value, and not a penny more" {
+  (quarter, penny) = each((",25,", ",0.01,"), (",,25", ",,0.01"))
+  expect daily_fund(["100,,", quarter, "90,,"], true).is_estimated
+  expect daily_fund(["100,,", quarter, penny, penny, "90,,"], true) fails Mistake { line: 4, .. }
+}
+
+test "the largest payments are weighed without overflow" {
+  most = ledger.max_amount
+  expect daily_fund(["{most},,", ",{most},", ",,{most}", "{most - 1},,"], true) fails Mistake {
+    line: 3,
+    ..,
+  }
 }
 
 test "a fund that needs no estimate isn't marked as one" {
@@ -215,9 +229,9 @@ fn is_possible(growth: Growth, opening: Int, payment: Int, held: Int) -> Bool {
 }
 
 test "an estimate is a return that the fund could really have had" {
-  opening = each(0..=4)
+  opening = each(0, 1, 2, 3, 4, 8, 16)
   payment = each(-5, -3, -2, -1, 1, 2, 4)
-  closing = each(0..=4)
+  closing = each(0, 1, 2, 3, 4, 9, 18)
   (paid_in, paid_out) = each((0, 0), (1, 0), (0, 1))
   held = closing - paid_in + paid_out
   fund = estimated_month(
@@ -227,7 +241,7 @@ test "an estimate is a return that the fund could really have had" {
     "{closing},{paid_in},{paid_out}",
   ) catch _ {
     // Only an empty fund, or a payment that's large beside it, is a reason to refuse.
-    expect opening == 0 or held <= max(payment, 0) or -payment > opening
+    expect opening == 0 or held <= max(payment, 0) or 4 * payment.abs() > opening
     return
   }
 

@@ -140,6 +140,17 @@ test "a large payout between valuations doesn't create a recovery" with scenario
   })
 }
 
+test "a refusal names the first date by which payments came to over a quarter" with scenarios {
+  with_tool(() => {
+    write_ledger(
+      "2020-01-01,1000,,\n2020-01-11,,,150\n2020-01-21,,,100.01\n2020-01-25,,200,\n2020-01-31,900,,"
+    )
+    expect run_command("fund.csv --estimate --list") == too_large(4, "2020-01-21")
+    write_ledger("2020-01-01,100,,\n2020-01-16,,100,\n2020-01-31,50.01,,")
+    expect run_command("fund.csv --estimate --list") == too_large(3, "2020-01-16")
+  })
+}
+
 test "each failure has its message and exit code" with scenarios {
   with_tool(() => {
     write_file("bad.csv", "date,value,contribution,payout\n2020-13-01,1,,\n")
