@@ -2,6 +2,7 @@
 import server/scenarios {
   CommandResult, check_all_or_nothing, read_file, run_command, start_command, write_file,
 }
+import ./picture { Mark }
 
 // February's fall is all pensions. April's contribution restores the value, but not the index.
 const fund_csv = """
@@ -100,6 +101,43 @@ test "the benchmark is shown beside each episode" with scenarios {
     late = run_command("fund.csv -b late.csv").stdout
     expect late.contains(">Benchmark: no data for these dates<")
     expect late.contains(">Benchmark: no fall up to 30 Jun 2020<")
+  })
+}
+
+// It's valued on each month's last working day, and holds an index that's dated at the months'
+// ends.
+const tracker_rows = """
+  2020-01-31,900,,
+  2020-02-28,1000,,
+  2020-03-31,800,,
+  2020-04-30,950,,
+  2020-05-29,1000,,
+  2020-06-30,1010,,
+  """
+
+const levels_from_march = "2020-03-31,80\n2020-04-30,95\n2020-05-31,100\n2020-06-30,101\n"
+
+fn chart_of_tracker(early_levels: Str) -> Text {
+  write_ledger(tracker_rows)
+  write_file("index.csv", "date,level\n{early_levels}{levels_from_march}")
+  expect run_command("fund.csv --benchmark index.csv -o chart.svg") == CommandResult {}
+  read_file("chart.svg") else panic("it was saved")
+}
+
+fn recovery_lines(page: Str) -> List<Mark> {
+  panel = picture.panel(page, "The recoveries, lined up from their peaks")
+  panel.scales(picture.read_elapsed)
+    .plotted(panel.all("polyline"))
+    .filter(line => line.spots.size > 2)
+}
+
+test "a level dated just after a month's last working day isn't read a month late" with scenarios {
+  with_tool(() => {
+    page = chart_of_tracker("2020-01-31,90\n2020-02-29,100\n")
+    expect page.contains(">Fund: −20.0%, recovered in 3 months<")
+    expect page.contains(">Benchmark from 29 Feb 2020: −20.0%, recovered in 3 months<")
+    [dashed, solid] = recovery_lines(page) else panic("there's a line for each")
+    expect dashed.is_dashed and not solid.is_dashed and dashed.spots == solid.spots
   })
 }
 
