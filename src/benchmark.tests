@@ -1,4 +1,6 @@
+import ./fund { Fund }
 import ./history { History }
+import ./ledger
 import ./samples { daily_fund, date }
 import ./track
 
@@ -84,9 +86,9 @@ test "a bad benchmark is refused" {
 type Level = Int where 1 <= it <= 6
 type Levels = List<Level> where it.size <= 28
 
-fn expect_same_tracks(rows: [Text], levels: [Int]) {
-  history = History(daily_fund(rows))
-  benchmark = read(daily(levels), history.fund.valuations)
+fn expect_same_tracks(holder: Fund, levels_text: Str) {
+  history = History(holder)
+  benchmark = read(levels_text, history.fund.valuations)
   for episode in history.drawdowns.episodes {
     found = benchmark.compare(history.date(episode.peak), history.date(history.end(episode)))
     expect found?.track == track.of_fund(history, episode)
@@ -96,7 +98,7 @@ fn expect_same_tracks(rows: [Text], levels: [Int]) {
 test "a fund that holds the benchmark has the same tracks" (rest: Levels) {
   var levels: List<Int> = [3, 2]
   for level in rest { levels.push(level) }
-  expect_same_tracks(levels.map(level => "{level},,"), levels)
+  expect_same_tracks(daily_fund(levels.map(level => "{level},,")), daily(levels))
 }
 
 // The fund is valued every third day, at a level that was quoted up to two days before.
@@ -115,5 +117,82 @@ test "it has them however long before each valuation the benchmark is quoted" (
     levels += List.filled_by(3, at => if at == 2 - lag { Int(level) } else { 0 })
   }
 
-  expect_same_tracks(rows, levels)
+  expect_same_tracks(daily_fund(rows), daily(levels))
+}
+
+fn weekday_before(day: Date) -> Date {
+  before = day.plus_days(-1) else panic("it's this century")
+  if time.days_between(before.monday(), before) < 5 { before } else { weekday_before(before) }
+}
+
+// The month's last weekday may be a holiday.
+fn last_working_day(month_end: Date, has_holiday: Bool) -> Date {
+  last_weekday = weekday_before(month_end.plus_days(1) else panic("it's this century"))
+  if has_holiday { weekday_before(last_weekday) } else { last_weekday }
+}
+
+// The calendar repeats after 28 years.
+type Month = Int where 0 <= it < 28 * 12
+type MonthEnds = List<(Level, Bool)> where it.size <= 24
+
+test "it has them if it's valued on last working days, and quoted at the months' ends" (
+  first_month: Month,
+  rest: MonthEnds,
+) {
+  var closes: List<(Level, Bool)> = [(3, false), (2, false)]
+  closes.extend(rest)
+  var ledger_text = "date,value,contribution,payout\n", levels_text = "date,level\n"
+  for at, (level, has_holiday) in closes {
+    month_end = date("2000-01-31").plus_months(first_month + at) else panic("it's this century")
+    ledger_text.add("{last_working_day(month_end, has_holiday)},{level},,\n")
+    levels_text.add("{month_end},{level}\n")
+  }
+
+  expect_same_tracks(fund.from_days(ledger.read(ledger_text)), levels_text)
+}
+
+// The day in January whose level each valuation should use, if any.
+fn days_used(valued: [Int], quoted: [Int]) -> List<Int?> {
+  valued.map(day => {
+    is_covered = quoted.any(quote => day - 7 <= quote <= day)
+    just_after = quoted.filter(quote => {
+      day < quote <= day + 3 and not valued.any(next => day < next <= quote)
+    })
+
+    if not is_covered and just_after.min() is some(quote) { return some(quote) }
+    quoted.filter(quote => quote <= day).max()
+  })
+}
+
+fn expect_days_used(valued: [Int], quoted: [Int]) {
+  expected = days_used(valued, quoted)
+  text = daily(List.filled_by(31, at => if quoted.has(at + 1) { at + 1 } else { 0 }))
+  benchmark = read(text, valued_on(valued)) catch _ {
+    expect Set.of(expected.filter_map(day => day)).size < 2
+    return
+  }
+
+  for at, day in valued {
+    seen = benchmark.latest(january(day)).map(position => benchmark.sightings[position])
+    expect seen?.quoted_on == expected[at].map(quote => january(quote))
+    expect seen?.level == expected[at].map(quote => F64(quote))
+  }
+}
+
+type January = Int where 1 <= it <= 31
+type SomeDays = List<January> where it.size <= 8
+
+test "each valuation uses the level that the rules give, whatever the dates" (
+  valued: SomeDays,
+  quoted: SomeDays,
+) {
+  expect_days_used(Set.of(valued.map(day => Int(day))).keys().sorted(), quoted.map(day => Int(day)))
+}
+
+test "it does so on either side of each limit" {
+  expect_days_used([10, each(11..=15), 31], [each(1..=4), each(11..=14), each(12, 13, 20), 31])
+}
+
+test "the last valuation can look three days ahead too" {
+  expect_days_used([1, 20], [1, 2, each(21..=24)])
 }
