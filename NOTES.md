@@ -1,6 +1,10 @@
 # Notes
 
 ## Open questions
+- **What if a month's last working day is more than three days before its end?** Then the limit of
+  three days and rule 8 disagree. The limit is kept, so that valuation still uses the month before's
+  level, and the fund and its benchmark can differ. In England it happens when Easter Monday is on
+  31 March, as in 1997 (valued on the 27th) and next in 2059. Four days would cover that.
 - **What about money that moves on a day with no valuation?** The return around it can't be known,
   and a guess can move a recovery date. So such a ledger is refused unless the user asks for an
   estimate, and the chart then says that it's one. Should estimating be the default? And should
@@ -22,6 +26,8 @@
    unless I ask.
 7. No gain or loss is estimated if payments between the two valuations ever moved the fund by more
    than a quarter.
+8. A fund that holds its benchmark and is valued on each month's last working day shows the same
+   depths and recovery times as that benchmark dated at the calendar month ends.
 
 ## Other rules
 - An amount is from 0 to 10^16, with at most two decimals, and so are the totals paid in and out.
@@ -40,12 +46,11 @@
   ends one episode can be the peak of the next.
 - The worst episode is the deepest. The earlier wins a tie, both between episodes and between lows.
   Only an exact tie counts, even if two depths are shown alike.
-- The benchmark is read at its latest level as of each valuation, so both are seen equally often.
-  If it has no level for a peak's own date, the chart names the earlier date that it used. Its times
-  still run from the fund's peak, to the first valuation that sees each level.
+- If the benchmark's level for a peak has another date, earlier or later, the chart names it. Its
+  times still run from the fund's peak, to the first valuation that uses each level.
 - The benchmark's recovery is its first return to its starting level after its deepest fall, which
   may come after the fund's. Above that level it's drawn on the waterline, and if it never fell it
   has no line. An episode that it doesn't cover says "no data".
-- A benchmark that doesn't cover two of the fund's valuations is refused.
+- A benchmark is refused unless the fund's valuations use at least two of its rows.
 - A fund with no episodes gets the first panel alone.
 - `--out` never overwrites an input.

@@ -4,6 +4,12 @@ import ./fund { Valuation }
 import ./sheet { Mistake }
 import ./track { Sample, Track }
 
+// A month's last working day can be this long before its end, which is where an index dates it.
+const max_days_ahead = 3
+
+// A level that's at most this old is used in preference to a later one.
+const max_days_fresh = 7
+
 data Quote { line: Int, date: Date, level: F64 }
 
 // A quote, and the date of the first valuation that saw it.
@@ -15,14 +21,13 @@ pub type Benchmark { sightings: List<Sighting> }
 // What the benchmark did during an episode, between its quotes on these two dates.
 pub data Comparison { from: Date, to: Date, track: Track }
 
-// Keeps only the latest quote as of each valuation, and times it by that valuation. A daily
-// benchmark would otherwise show lows and recoveries that a fund valued each month can't.
+// Keeps only one quote for each valuation, and times it by that valuation. A daily benchmark would
+// otherwise show lows and recoveries that a fund valued each month can't.
 pub fn read(text: Str, valuations: [Valuation]) -> Benchmark {
   quotes = read_quotes(text)
   var sightings = List<Sighting>()
-  for valuation in valuations {
-    known = quotes[..quotes.partition_point(quote => quote.date <= valuation.date)]
-    if known.last() is some(quote) {
+  for at, valuation in valuations {
+    if quote_for(quotes, valuation.date, valuations.get(at + 1)?.date) is some(quote) {
       sightings.push(Sighting { date: valuation.date, level: quote.level, quoted_on: quote.date })
     }
   }
@@ -36,6 +41,20 @@ pub fn read(text: Str, valuations: [Valuation]) -> Benchmark {
   }
 
   Benchmark { sightings }
+}
+
+// The latest quote as of a valuation or, if that isn't fresh, the first one just after it. A quote
+// on the next valuation's date or later is left for that one.
+fn quote_for(quotes: [Quote], date: Date, next_valuation: Date?) -> Quote? {
+  known = quotes.partition_point(quote => quote.date <= date)
+  latest = quotes[..known].last()
+  if latest is some(quote) and time.days_between(quote.date, date) <= max_days_fresh {
+    return quote
+  }
+
+  following = quotes.get(known) else return latest
+  if next_valuation is some(next) and following.date >= next { return latest }
+  if time.days_between(date, following.date) <= max_days_ahead { following } else { latest }
 }
 
 fn read_quotes(text: Str) -> List<Quote> {
@@ -68,7 +87,7 @@ fn Benchmark.latest(self, date: Date) -> Size? {
 
 // Measures the benchmark against where it stood at `start`, through its deepest fall to the first
 // quote that's level again. A fall that's still going at `end` is followed past it. Returns none
-// if the benchmark has no quote by `start`, or none between then and `end`.
+// if the benchmark has no quote for `start`, or no newer one by `end`.
 pub fn Benchmark.compare(self, start: Date, end: Date) -> Comparison? {
   first = try @latest(start)
   var last = try @latest(end)

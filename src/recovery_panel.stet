@@ -111,7 +111,7 @@ fn Course.draw_benchmark(self, frame: Plot, y: F64) -> Html {
   Html.join([entry, draw_track(frame, comparison.track, pen)])
 }
 
-// It gives the benchmark's own dates, since they may start earlier or stop sooner than the fund's.
+// It gives the benchmark's own dates, since they may not be the fund's.
 fn describe(comparison: Comparison, start: Date) -> Text {
   since = if comparison.from == start { "" } else { " from {wording.date(comparison.from)}" }
   until = wording.date(comparison.to)
