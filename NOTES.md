@@ -9,11 +9,6 @@
   and a guess can move a recovery date. So such a ledger is refused unless the user asks for an
   estimate, and the chart then says that it's one. Should estimating be the default? And should
   `--list` mark its estimates too? Its columns are the same either way, so a saved list doesn't say.
-- **Which stretch of the benchmark goes beside an episode?** The spec doesn't say. It's the same
-  stretch of the calendar, measured from the fund's peak, and not the benchmark's own worst falls.
-- **How old may the benchmark's level at a peak be?** Any age is used, and the chart names its date.
-  After a long gap in the file, that compares different stretches. It could say "no data" instead.
-- **When does a recovery time start?** Here it runs from the peak, and not from the low point.
 
 ## Rules that must always hold
 1. Money paid in or out never creates a loss or a recovery by itself.
@@ -46,6 +41,8 @@
   ends one episode can be the peak of the next.
 - The worst episode is the deepest. The earlier wins a tie, both between episodes and between lows.
   Only an exact tie counts, even if two depths are shown alike.
+- The benchmark is shown over the same stretch of the calendar as the fund's episode, and not at its
+  own worst falls.
 - If the benchmark's level for a peak has another date, earlier or later, the chart names it. Its
   times still run from the fund's peak, to the first valuation that uses each level.
 - The benchmark's recovery is its first return to its starting level after its deepest fall, which

@@ -10,6 +10,9 @@ const max_days_ahead = 3
 // A level that's at most this old is used in preference to a later one.
 const max_days_fresh = 7
 
+// Measuring from a level that's older than this would compare different stretches of the calendar.
+const max_days_before_peak = 35
+
 data Quote { line: Int, date: Date, level: F64 }
 
 // A quote, and the date of the first valuation that saw it.
@@ -87,12 +90,13 @@ fn Benchmark.latest(self, date: Date) -> Size? {
 
 // Measures the benchmark against where it stood at `start`, through its deepest fall to the first
 // quote that's level again. A fall that's still going at `end` is followed past it. Returns none
-// if the benchmark has no quote for `start`, or no newer one by `end`.
+// if the benchmark has no quote for `start`, or one that's too old, or no newer one by `end`.
 pub fn Benchmark.compare(self, start: Date, end: Date) -> Comparison? {
   first = try @latest(start)
   var last = try @latest(end)
   if last == first { return none }
   seen = @sightings
+  if time.days_between(seen[first].quoted_on, start) > max_days_before_peak { return none }
   base = seen[first].level
   while seen[last].level < base and last + 1 < seen.size { last += 1 }
 

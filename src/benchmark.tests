@@ -64,6 +64,12 @@ test "an episode that it doesn't cover has no comparison" {
   expect compare([4, 4, 0, 0, 0, 4]) is none
 }
 
+test "the level at a peak may be 35 days old, and no more" {
+  (quoted_on, is_used) = each(("2019-12-01", true), ("2019-11-30", false))
+  benchmark = read("date,level\n{quoted_on},4\n2020-01-10,3\n", valued_on([1, 5, 10]))
+  expect (benchmark.compare(january(5), january(10)) is not none) == is_used
+}
+
 test "a fall between two valuations isn't seen" {
   benchmark = read(daily([4, 1, 3, 9, 4]), valued_on([1, 3, 5]))
   expect benchmark.compare(january(1), january(5)) is some(found) and found.track.depth == 0.25

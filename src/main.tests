@@ -141,6 +141,14 @@ test "a level dated just after a month's last working day isn't read a month lat
   })
 }
 
+test "an episode has no benchmark line if the level at its peak is too old" with scenarios {
+  with_tool(() => {
+    page = chart_of_tracker("2020-01-23,90\n")
+    expect page.contains(">Benchmark: no data for these dates<")
+    expect not picture.only(recovery_lines(page)).is_dashed
+  })
+}
+
 test "a return is estimated only on request, and the chart says so" with scenarios {
   with_tool(() => {
     write_file("gap.csv", "{fund_csv}\n2020-03-15,,,10")

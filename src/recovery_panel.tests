@@ -40,6 +40,7 @@ fn benchmark_line(model: Market, episode: Episode) -> Line {
   no_data = Line { words: "Benchmark: no data for these dates" }
   quotes = quoted(model)
   start = quotes.filter(at => at <= episode.peak).last() else return no_data
+  if model.days(start, episode.peak) > 35 { return no_data }
   if not quotes.any(at => episode.peak < at <= model.end(episode)) { return no_data }
 
   base: Int = model.closes[start].level else panic("it's quoted")
