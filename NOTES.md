@@ -5,10 +5,6 @@
   three days and rule 8 disagree. The limit is kept, so that valuation still uses the month before's
   level, and the fund and its benchmark can differ. In England it happens when Easter Monday is on
   31 March, as in 1997 (valued on the 27th) and next in 2059. Four days would cover that.
-- **What about money that moves on a day with no valuation?** The return around it can't be known,
-  and a guess can move a recovery date. So such a ledger is refused unless the user asks for an
-  estimate, and the chart then says that it's one. Should estimating be the default? And should
-  `--list` mark its estimates too? Its columns are the same either way, so a saved list doesn't say.
 
 ## Rules that must always hold
 1. Money paid in or out never creates a loss or a recovery by itself.
@@ -23,6 +19,7 @@
    than a quarter.
 8. A fund that holds its benchmark and is valued on each month's last working day shows the same
    depths and recovery times as that benchmark dated at the calendar month ends.
+9. A list whose figures are estimates says so.
 
 ## Other rules
 - An amount is from 0 to 10^16, with at most two decimals, and so are the totals paid in and out.

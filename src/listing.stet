@@ -16,13 +16,19 @@ data Line {
   contributions: Money,
   payouts: Money,
   change_in_value: Money,
+  estimated: Text?,  // This has to be none if its column is left out.
 }
 
 Line is csv.Csv
 
-pub fn render(history: History) -> Text {
+// The `estimated` column is there only if estimates were allowed. Like the chart's note, it's about
+// the whole ledger, since one estimate can move every later peak and rank.
+pub fn render(history: History, may_estimate: Bool) -> Text {
   var writer = csv.Writer.for_programs(',', line_ending: :lf)
-  writer.write_header<Line>()
+  columns = csv.column_names<Line>().filter(name => may_estimate or name != "estimated")
+  writer.write_row(columns)
+  writer.use_header(columns)
+  answer = if history.fund.is_estimated { "yes" } else { "no" }
   for at, episode in ranking.worst_first(history) {
     fall = history.fall(episode)
     line = Line {
@@ -36,6 +42,7 @@ pub fn render(history: History) -> Text {
       contributions: fall.contributions,
       payouts: fall.payouts,
       change_in_value: fall.change,
+      estimated: if may_estimate { answer } else { none },
     }
 
     writer.write_record(line) catch _ { panic("each field fits in a cell") }

@@ -4,6 +4,7 @@ test "every episode of a market is listed, the worst first" (
   first: Close,
   second: Close,
   rest: Closes,
+  may_estimate: Bool,
 ) {
   model = Market(first, second, rest)
   var expected = List<Text>()
@@ -15,8 +16,9 @@ test "every episode of a market is listed, the worst first" (
       "{at + 1},{model.date(episode.peak)},{model.date(episode.low)},{recovered},{days},"
         + "{(episode.depth * 100.0).to_fixed(2)},"
         + "{fall.investments},{fall.contributions},{fall.payouts},{fall.change}"
+        + if may_estimate { ",no" } else { "" }
     )
   }
 
-  expect render(model.history()).lines()[1..].join("\n") == expected.join("\n")
+  expect render(model.history(), may_estimate).lines()[1..].join("\n") == expected.join("\n")
 }

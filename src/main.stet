@@ -66,7 +66,7 @@ fn run(options: Options) {
   }
 
   output = if options.list {
-    listing.render(history)
+    listing.render(history, options.estimate)
   } else {
     chart.render(options.title, history, supplied, options.worst)
   }

@@ -48,6 +48,11 @@ fn write_ledger(rows: Str) {
   write_file("fund.csv", "date,value,contribution,payout\n{rows}")
 }
 
+fn expect_estimate_list(rows: Str) {
+  expect run_command("fund.csv --estimate --list")
+    == CommandResult { stdout: "{listed.lines()[0]},estimated\n{rows}" }
+}
+
 fn too_large(line: Int, date: Str) -> CommandResult {
   failure(
     1,
@@ -183,6 +188,7 @@ test "a large payout between valuations doesn't create a recovery" with scenario
 
     write_ledger("2019-12-31,1000,,\n2020-03-31,900,,\n2020-04-03,236,,700\n2020-06-30,236,,\n")
     expect run_command("fund.csv --estimate").stdout.contains(">Fund: −10.0%, not yet recovered<")
+    expect_estimate_list("1,2019-12-31,2020-03-31,,,10.00,-100.00,0.00,0.00,-100.00,no\n")
   })
 }
 
@@ -194,6 +200,43 @@ test "a refusal names the first date by which payments came to over a quarter" w
     expect run_command("fund.csv --estimate --list") == too_large(4, "2020-01-21")
     write_ledger("2020-01-01,100,,\n2020-01-16,,100,\n2020-01-31,50.01,,")
     expect run_command("fund.csv --estimate --list") == too_large(3, "2020-01-16")
+  })
+}
+
+test "exactly a quarter is estimated, and a valuation's own payments don't count" with scenarios {
+  with_tool(() => {
+    write_ledger("2020-01-01,1000,,\n2020-01-11,,,150\n2020-01-21,,,100\n2020-01-31,400,,300\n")
+    expect_estimate_list("1,2020-01-01,2020-01-31,,,5.77,-50.00,0.00,550.00,-600.00,yes\n")
+  })
+}
+
+test "large payments are accepted if nothing was made or lost, or they offset" with scenarios {
+  with_tool(() => {
+    write_ledger(
+      "2020-01-01,1000,,\n2020-01-16,,1000,\n2020-01-31,2000,,\n"
+        + "2020-02-15,,900,800\n2020-03-01,1895,,\n"
+    )
+    expect_estimate_list("1,2020-01-31,2020-03-01,,,10.00,-205.00,900.00,800.00,-105.00,yes\n")
+  })
+}
+
+test "every row of the list says yes just when the chart has its note on estimates" with scenarios {
+  with_tool(() => {
+    // A payment in either episode, in a period that made nothing, on a valuation's date, or none.
+    extra = each("2020-03-15,,,10", "2020-06-15,,10,", "2020-02-15,,5,5", "2020-03-31,,,10", "")
+    write_file("fund.csv", "{fund_csv}\n{extra}")
+    has_note = run_command("fund.csv --estimate").stdout.contains("are estimates")
+    expect has_note == extra.contains("-15,")
+    rows = run_command("fund.csv --estimate --list").stdout.lines()
+    expect rows.size == 3
+    expect rows[1..].all(row => row.ends_with(if has_note { ",yes" } else { ",no" }))
+  })
+}
+
+test "a list with no episodes still has the estimated column" with scenarios {
+  with_tool(() => {
+    write_ledger("2020-01-01,1000,,\n2020-01-11,,,150\n2020-01-31,900,,\n")
+    expect_estimate_list("")
   })
 }
 
