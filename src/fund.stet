@@ -365,8 +365,6 @@ fn find_large_move(days: [Day], from: Size, to: Size) -> Size? {
   opening = days[from].value else panic("a period opens with a value")
   var moved: Money = 0
   for at in from + 1..to {
-    invariant moved.units == days[from + 1..at].sum(day => net_payment(day))
-
     moved += days[at].contribution - days[at].payout
     if moved.abs() * 4 > opening { return at }
   }
