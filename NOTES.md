@@ -1,10 +1,9 @@
 # Notes
 
 ## Open questions
-- **What if a month's last working day is more than three days before its end?** Then the limit of
-  three days and rule 8 disagree. The limit is kept, so that valuation still uses the month before's
-  level, and the fund and its benchmark can differ. In England it happens when Easter Monday is on
-  31 March, as in 1997 (valued on the 27th) and next in 2059. Four days would cover that.
+- **Should `--years` alone ignore payments after the last valuation?** `--from` alone does, since
+  its period closes at that valuation. `--years` alone chooses no period, so such a ledger is still
+  refused, as it is with no options. Adding `--to` gets the table.
 
 ## Rules that must always hold
 1. Money paid in or out never creates a loss or a recovery by itself.
@@ -14,19 +13,28 @@
 4. An unfinished episode is shown without a recovery time.
 5. A fall in value is fully accounted for by investments, contributions and payouts.
 6. A ledger that can't give true returns is refused, with the line at fault. Nothing is guessed
-   unless I ask.
+   unless I ask. After a chosen period's close, a row only has to be readable.
 7. No gain or loss is estimated if payments between the two valuations ever moved the fund by more
    than a quarter.
 8. A fund that holds its benchmark and is valued on each month's last working day shows the same
-   depths and recovery times as that benchmark dated at the calendar month ends.
+   depths and recovery times as that benchmark dated at the calendar month ends, so long as no
+   such day is more than three days before its month's end.
 9. A list whose figures are estimates says so.
+10. Choosing a period changes no date's depth, and no readable ledger row after the close affects
+    the answer.
+11. Each year opens at the value at which the one before closed. Its investments and contributions,
+    less payouts, are its change in value to the penny.
+12. The years' amounts add up to the total's, and before rounding their returns chain to the total's.
 
 ## Other rules
 - An amount is from 0 to 10^16, with at most two decimals, and so are the totals paid in and out.
   It's written in full, so `5.000` and `1.2E+11` are refused.
 - Payments on one date are added up, but two values or two benchmark levels for a date are refused.
-- Payments before the first valuation or after the last are refused, even with `--estimate`. Those
-  on the first valuation's date are taken to be in its value already.
+- Payments before the first valuation are refused, even with `--estimate`, and so are those after
+  the last, unless `--from` or `--to` is given. Those on the first valuation's date are taken to be
+  in its value already.
+- A second value for a date after the close is ignored. Rows before the opening have to be sound,
+  and an estimate among them marks the answer as estimated, since it can move a peak.
 - A gain on an empty fund is refused, and so is a loss of more than there was.
 - A gain or a loss isn't estimated for a period that starts or ends with the fund empty, and a total
   loss is never estimated. Those ledgers are refused until the payments' dates have values.
@@ -45,6 +53,13 @@
 - The benchmark's recovery is its first return to its starting level after its deepest fall, which
   may come after the fund's. Above that level it's drawn on the waterline, and if it never fell it
   has no line. An episode that it doesn't cover says "no data".
-- A benchmark is refused unless the fund's valuations use at least two of its rows.
-- A fund with no episodes gets the first panel alone.
+- A benchmark is refused unless the fund's valuations, up to the close, use at least two of its rows.
+- A period with no episodes gets the first panel alone, and the table of years if it's asked for.
+- An episode whose low came before the opening has no dot in the first panel.
+- A year's return and gain needed are rounded from exact fractions, with halves going away from
+  zero. Its depth is rounded as an episode's is, so an exact half can go either way.
+- The chart's table of years has a benchmark column only if there's a benchmark. It says "no data"
+  or "n/a" where the list is empty, and "over 9,999%" for a figure that's too wide.
+- A table's unit is the smallest of 1, k, m, bn and tn that keeps its amounts under 10,000.
+  Each is rounded by itself, so a row can be out in its last digit.
 - `--out` never overwrites an input.
