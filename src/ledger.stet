@@ -64,7 +64,12 @@ fn Day.is_blank(self) -> Bool { @value is none and @contribution == 0 and @payou
 pub fn read(text: Str) -> List<Day> {
   claim if succeeds { are_in_order(result) }
 
-  merge(sheet.rows(text, ["date", "value", "contribution", "payout"]).map(row => read_entry(row)))
+  merge(read_entries(text))
+}
+
+// Returns the rows as they were written.
+pub fn read_entries(text: Str) -> List<Day> {
+  sheet.rows(text, ["date", "value", "contribution", "payout"]).map(row => read_entry(row))
 }
 
 // Returns the days in date order, with the rows for each date merged. A row with no value and no

@@ -2,12 +2,13 @@
 import cli
 import io
 import system
+import time { Date }
 import ./benchmark { Benchmark }
 import ./chart
 import ./fund
 import ./history { History }
-import ./ledger
 import ./listing
+import ./period
 import ./sheet { Mistake }
 import ./worst
 
@@ -18,13 +19,14 @@ data Options {
   benchmark: cli.File?,  // a CSV file with the columns date and level
   title: Text = "Pension fund underwater chart",  // the heading
   worst: worst.Count = 3,  // how many episodes to label
+  to: Date?,  // close the report at the last valuation on or before this date
   estimate: Bool,  // allow payments between valuations, and estimate the returns around them
   list: Bool,  // list every episode as CSV instead of drawing the chart
   out: cli.File?,  // save to this file instead of printing
 }
 
 Options is cli.Cli {
-  ledger as "LEDGER", benchmark as "-b --benchmark FILE", out as "-o --out FILE"
+  ledger as "LEDGER", benchmark as "-b --benchmark FILE", to as "--to DATE", out as "-o --out FILE"
 }
 
 data Failure { exit_code: u8, message: Text }
@@ -55,10 +57,19 @@ fn refuse_to_overwrite(input: cli.File, out: cli.File?) {
   }
 }
 
+// Returns none if the chosen period is too short.
+fn read_history(text: Str, options: Options) -> History? {
+  days = try period.Choice { to: options.to }.read(text)
+  History(fund.from_days(days, options.estimate))
+}
+
 fn run(options: Options) {
   refuse_to_overwrite(options.ledger, options.out)
-  loaded = load(options.ledger, text => fund.from_days(ledger.read(text), options.estimate))
-  history = History(loaded)
+  history = load(options.ledger, text => read_history(text, options)) else fail Failure {
+    exit_code: bad_setup,
+    message: "the chosen period has fewer than two valuations",
+  }
+
   var supplied: Benchmark? = none
   if options.benchmark is some(file) {
     refuse_to_overwrite(file, options.out)

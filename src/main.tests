@@ -274,3 +274,64 @@ test "a reader that goes away ends the tool with 141" with scenarios {
     expect process.wait_for_exit(1m) == 141
   })
 }
+
+// It falls by 5% and recovers, then by 25% for two years, and then by 10%.
+const scheme_rows = """
+  2017-03-31,1000,,
+  2017-09-30,950,,
+  2018-03-31,1000,,100
+  2018-09-30,700,,50
+  2019-03-29,800,30,70
+  2019-09-30,800,,40
+  2020-03-31,900,20,80
+  2020-09-30,760,,50
+
+  """
+
+fn expect_episodes(options: Str, rows: [Str]) {
+  expect run_command("fund.csv {options} --list")
+    == CommandResult { stdout: "{listed.lines()[0]}\n{rows.join("\n")}\n" }
+}
+
+test "a recovery after the close isn't known, and a later payment needs no value" with scenarios {
+  with_tool(() => {
+    write_ledger("{scheme_rows}2020-10-25,,,50\n")
+    expect_episodes("--to 2020-03-30", [
+      "1,2018-03-31,2018-09-30,,,25.00,-250.00,0.00,50.00,-300.00",
+      "2,2017-03-31,2017-09-30,2018-03-31,365,5.00,-50.00,0.00,0.00,-50.00",
+    ])
+    expect run_command("fund.csv --list")
+      == failure(1, "fund.csv, line 10: money moved on 2020-10-25, after the last valuation")
+  })
+}
+
+test "the answer is that of a ledger that ends at the close" with scenarios {
+  with_tool(() => {
+    // The last level is only used if the valuation on its date isn't known.
+    write_file("index.csv", "date,level\n2020-02-29,4\n2020-03-31,3\n2020-05-01,4\n")
+    options = each("", " --list", " --estimate --list", " -b index.csv")
+    kept = "2020-02-29,900,,\n2020-03-31,700,,20\n2020-04-30,800,,\n"
+    write_ledger(kept)
+    expected = run_command("fund.csv{options}")
+    later =
+      each("2020-05-01,2000,,", "2020-05-01,,,9\n2020-05-31,1,,", "2020-05-01,0,,\n2020-05-02,5,,")
+    write_ledger("{later}\n{kept}")
+    expect expected.exit_code == 0 and run_command("fund.csv --to 2020-04-30{options}") == expected
+  })
+}
+
+test "a period with fewer than two valuations is refused" with scenarios {
+  with_tool(() => {
+    write_ledger(scheme_rows)
+    options = each("--to 2017-09-29", "--to 2000-01-01")
+    expect run_command("fund.csv {options} --list")
+      == failure(2, "the chosen period has fewer than two valuations")
+  })
+}
+
+test "an impossible date is refused" with scenarios {
+  with_tool(() => {
+    result = run_command("fund.csv --to {each("2021-02-29", "2020-13-01", "2020-6-30", "2020")}")
+    expect result.exit_code == 2 and result.stdout == "" and result.stderr.contains("--to")
+  })
+}

@@ -1,0 +1,42 @@
+import ./samples { daily_ledger, date }
+import ./sheet { Mistake }
+
+fn january(day: Int) -> Date { date("2020-01-{day.zero_pad(2)}") }
+
+// The 1st, the 3rd and the 5th have values, and money moves every day.
+fn sample() -> Text { daily_ledger(["9,1,", ",1,", "9,1,", ",1,", "9,1,", ",1,"]) }
+
+fn last_day_read(to: Int) -> Int? {
+  days = try Choice { to: january(to) }.read(sample())
+  days[days.size - 1].date.day
+}
+
+test last_day_read {
+  1  => none
+  2  => none
+  3  => 3
+  4  => 3
+  5  => 5
+  31 => 5
+}
+
+test "with no choice, the whole ledger is read" {
+  expect Choice {}.read(sample()) == ledger.read(sample())
+}
+
+test "the close keeps its own payments, wherever their rows are" {
+  days = Choice { to: january(4) }.read("{sample()}2020-01-03,,,2\n") else panic("it has two")
+  expect days.last() == Day { line: 4, date: january(3), value: 9, contribution: 1, payout: 2 }
+}
+
+test "a row after the close only has to be readable" {
+  choice = Choice { to: january(4) }
+  readable = each("2020-01-05,8,,", "2020-01-04,,10000000000000000,")
+  expect choice.read("{sample()}{readable}") == choice.read(sample())
+  unreadable = each("2020-01-32,8,,", "2020-01-09,-8,,", "2020-01-09,8")
+  expect choice.read("{sample()}{unreadable}") fails Mistake { line: 8, .. }
+}
+
+test "two values for the close are still refused" {
+  expect Choice { to: january(4) }.read("{sample()}2020-01-03,8,,") fails Mistake { line: 8, .. }
+}
