@@ -39,8 +39,9 @@ fn header(title: Str, history: History) -> Block {
 }
 
 fn summary(history: History) -> Text {
-  dates = "{wording.date(history.date(0))} to {wording.date(history.date(history.last()))}"
-  episodes = history.drawdowns.episodes
+  opening = wording.date(history.date(history.opening))
+  dates = "{opening} to {wording.date(history.date(history.last()))}"
+  episodes = history.episodes()
   latest = episodes.last() else return "{dates}. The investments never fell below a peak."
   count = episodes.size.with_noun("episode", "episodes")
   if latest.recovery is not none { return "{dates}. {count}, and none is unfinished." }

@@ -13,6 +13,12 @@ test "the summary says where the fund stands now" {
     == "{dates}. 1 episode. The latest is unfinished, at −25.0% from the peak of 1 Jan 2020."
 }
 
+test "the summary covers just the period" {
+  periods = market.sample().periods()
+  expect summary(periods[8].history()).starts_with("28 Aug 2020 to 26 Nov 2020. 2 episodes.")
+  expect summary(periods[9].history()).starts_with("27 Sep 2020 to 26 Nov 2020. 1 episode.")
+}
+
 test "a title can't add markup" {
   expect render("A & <b>", history_of([1, 1]), none, 3).contains(">A &amp; &lt;b&gt;</text>")
 }

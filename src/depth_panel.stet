@@ -12,6 +12,7 @@ import ./worst { Ranked }
 const loss_color = "#7d8fa3"
 const value_color = "#f3e6c8"
 const value_pen = Pen { color: "#94762f" }
+const name_font = Font { size: 14.0, is_bold: true }
 
 const lane_height = 46.0
 const plot_height = 300.0
@@ -20,14 +21,16 @@ const plot_height = 300.0
 data Label { name: Text, outcome: Text, bar: Extent, words: Extent }
 
 pub fn draw(history: History, worst: [Ranked]) -> Block {
-  calendar = axes.calendar(history.date(0), history.date(history.last()))
+  opening = history.opening
+  calendar = axes.calendar(history.date(opening), history.date(history.last()))
   labels = worst.map(ranked => label_for(ranked, history, calendar))
   label_lanes = lanes.assign(labels.map(label => label.extent()))
   top = 72.0 + F64(lanes.count(label_lanes)) * lane_height
   value_depths = history.value_depths()
-  deepest = (value_depths + history.drawdowns.depths).max() else panic("a fund has valuations")
+  deepest = (value_depths[opening..] + history.drawdowns.depths[opening..]).max()
+    else panic("a period has valuations")
   frame = Plot { time: calendar, depth: axes.depth(deepest), top, bottom: top + plot_height }
-  value_curve = trace_depths(frame, history, value_depths, 0, history.last())
+  value_curve = trace_depths(frame, history, value_depths, opening, history.last())
   var parts: List<Html> = [
     plot.heading("Depth below the last peak"),
     legend(),
@@ -35,7 +38,7 @@ pub fn draw(history: History, worst: [Ranked]) -> Block {
     frame.grid(),
   ]
 
-  for episode in history.drawdowns.episodes {
+  for episode in history.episodes() {
     color = worst.first_where(ranked => ranked.episode == episode)?.color else loss_color
     parts.push(episode_area(frame, history, episode, color))
   }
@@ -47,8 +50,9 @@ pub fn draw(history: History, worst: [Ranked]) -> Block {
   )
   parts.push(frame.waterline())
   for at, ranked in worst {
-    low = frame.point(axes.day(history.date(ranked.episode.low)), ranked.episode.depth)
     parts.push(labels[at].draw(frame, label_lanes[at], ranked.color))
+    if ranked.episode.low < opening { continue }
+    low = frame.point(axes.day(history.date(ranked.episode.low)), ranked.episode.depth)
     parts.push(svg.dot(low, ranked.color, "white"))
   }
 
@@ -63,20 +67,23 @@ fn trace_depths(frame: Plot, history: History, depths: [F64], from: Size, to: Si
 }
 
 fn episode_area(frame: Plot, history: History, episode: Episode, color: Str) -> Html {
-  curve = trace_depths(frame, history, history.drawdowns.depths, episode.peak, history.end(episode))
+  depths = history.drawdowns.depths
+  curve = trace_depths(frame, history, depths, history.start(episode), history.end(episode))
   svg.area(frame.hang(curve), color, 0.85)
 }
 
 fn label_for(ranked: Ranked, history: History, calendar: Axis) -> Label {
   episode = ranked.episode
-  name = "#{ranked.rank}: {wording.depth(episode.depth)}"
+  remark = if episode.low < history.opening { " (low came earlier)" } else { "" }
+  name = "#{ranked.rank}: {wording.depth(episode.depth)}{remark}"
   outcome = wording.outcome(history.days_to_recover(episode))
   bar = Extent {
-    left: calendar.place(axes.day(history.date(episode.peak)), svg.left, svg.right),
+    left: calendar.place(axes.day(history.date(history.start(episode))), svg.left, svg.right),
     right: calendar.place(axes.day(history.date(history.end(episode))), svg.left, svg.right),
   }
 
-  Label { name, outcome, bar, words: lanes.around(bar.middle(), svg.text_width(outcome)) }
+  width = max(svg.text_width(name, name_font), svg.text_width(outcome))
+  Label { name, outcome, bar, words: lanes.around(bar.middle(), width) }
 }
 
 fn Label.extent(self) -> Extent {
@@ -89,7 +96,7 @@ fn Label.draw(self, frame: Plot, lane: Size, color: Str) -> Html {
   Html.join([
     svg.box(@bar.left, y, @bar.right, frame.bottom, color, 0.06),
     svg.line(@bar.left, y, @bar.right, y, Pen { color, width: 3.0 }),
-    svg.text(@words.middle(), y - 23.0, @name, Font { ..font, size: 14.0, is_bold: true }),
+    svg.text(@words.middle(), y - 23.0, @name, Font { ..name_font, color, anchor: :middle }),
     svg.text(@words.middle(), y - 8.0, @outcome, font),
   ])
 }

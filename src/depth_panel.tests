@@ -23,6 +23,8 @@ fn filled(curve: [Reading]) -> List<Reading> {
   curve + ends.map(end => Reading { ..end, depth: 0.0 })
 }
 
+fn Drawn.start(self, episode: Episode) -> Int { max(episode.peak, @model.opening) }
+
 fn Drawn.areas(self) -> List<Mark> { @scales.plotted(@panel.all("polygon")) }
 
 fn Drawn.key(self, tag: Str, words: Str) -> Mark { @panel.swatch(tag, @panel.text(words)) }
@@ -31,7 +33,7 @@ fn Drawn.label(self, at: Int) -> Mark { @panel.text("#{at + 1}: ") }
 
 // The value's area comes first, so that it's behind the episodes.
 fn Drawn.expect_value(self) {
-  curve = @readings(market.depths(@model.values()), 0, @model.last())
+  curve = @readings(market.depths(@model.values()), @model.opening, @model.last())
   area = @areas()[0]
   expect @scales.shows(area, filled(curve))
   expect area.fill == @key("polygon", "Fall in the fund").fill and area.opacity == 1.0
@@ -49,34 +51,38 @@ fn Drawn.expect_episodes(self) {
   for at, episode in @model.episodes() {
     area = areas[at + 1]
     key = @labeled.find(episode).map(rank => @label(rank)) else @key("polygon", "Investment loss")
-    expect @scales.shows(area, filled(@readings(depths, episode.peak, @model.end(episode))))
+    expect @scales.shows(area, filled(@readings(depths, @start(episode), @model.end(episode))))
     expect area.fill == key.fill and area.opacity > 0.5
   }
 }
 
-// A label gives the depth and the outcome, over a bar that spans the episode. A dot marks the low.
+// A label gives the depth and the outcome, over a bar that spans the episode. A dot marks the low,
+// or else the label says that it came before the period.
 fn Drawn.expect_labels(self) {
   expect @panel.marks.count(mark => mark.words.starts_with("#")) == @labeled.size
   for at, episode in @labeled {
     color = @label(at).fill
     texts = @panel.all("text").filter(text => text.fill == color)
+    is_earlier = episode.low < @model.opening
     expect texts.map(text => text.words) == [
-      "#{at + 1}: {wording.depth(episode.depth)}",
+      "#{at + 1}: {wording.depth(episode.depth)}{if is_earlier { " (low came earlier)" } else { "" }}",
       wording.outcome(@model.days_to_recover(episode)),
     ]
 
     bar = only(@panel.all("polyline").filter(line => line.stroke == color)).spots
-    expect is_near(bar[0].x, @scales.x(@time(episode.peak)))
+    expect is_near(bar[0].x, @scales.x(@time(@start(episode))))
     expect is_near(bar[1].x, @scales.x(@time(@model.end(episode))))
-    expect texts.all(text => bar[0].x - 80.0 < text.spot().x < bar[1].x + 80.0)
+    reach = if is_earlier { 140.0 } else { 80.0 }  // The remark makes a label wider.
+    expect texts.all(text => bar[0].x - reach < text.spot().x < bar[1].x + reach)
     expect texts.all(text => bar[0].y - 30.0 < text.spot().y < bar[0].y)
 
     // The band under the bar is faint, since it's painted over the areas.
     band = only(@panel.all("polygon").filter(box => box.fill == color and box.spot() == bar[0]))
     expect band.opacity < 0.2
 
-    dot = only(@panel.all("circle").filter(circle => circle.fill == color))
-    expect @scales.shows(dot, [Reading { time: @time(episode.low), depth: episode.depth }])
+    dots = @panel.all("circle").filter(circle => circle.fill == color)
+    low = Reading { time: @time(episode.low), depth: episode.depth }
+    expect if is_earlier { dots.is_empty() } else { @scales.shows(only(dots), [low]) }
   }
 }
 
@@ -99,6 +105,23 @@ test "it shows those of any market" (
   count: worst.Count,
 ) {
   expect_drawn(Market(first, second, rest), count)
+}
+
+test "it shows just the period, wherever that opens" {
+  expect_drawn(each(market.sample().periods()), 3)
+}
+
+test "it does so in any market" (first: Close, second: Close, rest: Closes, pick: u8) {
+  periods = Market(first, second, rest).periods()
+  model = periods[Int(pick) % periods.size]
+  expect_drawn(model, 6)
+  picture.expect_legible(chart.render("", model.history(), none, 6))
+}
+
+test "a deeper fall before the period doesn't stretch the depth axis" {
+  closes = [6, 1, 5, 5, 6].map(price => Close { price })
+  panel = Drawn(Market { closes, opening: 2 }, 1).panel
+  expect panel.marks.last_where(mark => mark.anchor == "end")?.words == "−20%"
 }
 
 test "it shows them on each kind of calendar" {

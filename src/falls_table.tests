@@ -48,3 +48,7 @@ test "so are those of any market" (first: Close, second: Close, rest: Closes, co
   model = Market(first, second, rest)
   if not model.episodes().is_empty() { expect_drawn(model, count) }
 }
+
+test "an episode keeps its whole figures in any period" {
+  expect_drawn(each(market.sample().periods()), 6)
+}

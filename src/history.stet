@@ -4,7 +4,13 @@ import ./episodes { Drawdowns, Episode }
 import ./fund { Bridge, Fund, Valuation }
 import ./performance
 
-pub type History { pub readonly fund: Fund, pub readonly drawdowns: Drawdowns }
+// The period that's reported runs from the valuation at `opening` to the last. The drawdowns are
+// the whole fund's, so that earlier peaks still count.
+pub type History {
+  pub readonly fund: Fund,
+  pub readonly drawdowns: Drawdowns,
+  pub readonly opening: Size,
+}
   claim episodes.are_apart(@drawdowns.episodes)
   claim every episode in @drawdowns.episodes { episodes.is_episode(@fund.growths, episode) }
   claim episodes.miss_no_loss(@fund.growths, @drawdowns.episodes)
@@ -43,7 +49,7 @@ proof fn is_bounded_by_investments(fund: Fund, episode: Episode) {
   }
 }
 
-pub fn History.new(take fund: Fund) -> History {
+pub fn History.new(take fund: Fund, from: Date? = none) -> History {
   claim identical(result.fund, fund)
 
   drawdowns = episodes.find(fund.growths)
@@ -66,7 +72,19 @@ pub fn History.new(take fund: Fund) -> History {
     is_bounded_by_investments(fund, episode)
   }
 
-  History { fund, drawdowns }
+  opening = find_opening(fund.valuations, from)
+  History { fund, drawdowns, opening }
+}
+
+// The last valuation on or before the date, or else the first.
+fn find_opening(valuations: [Valuation], from: Date?) -> Size {
+  date = from else return 0
+  valuations.find_last_where(valuation => valuation.date <= date) else 0
+}
+
+// Those that are below their peak at some valuation in the period, in date order.
+pub fn History.episodes(self) -> List<Episode> {
+  @drawdowns.episodes.filter(episode => not (episode.recovery is some(end) and end <= @opening))
 }
 
 pub fn History.date(self, position: Size) -> Date { @fund.valuations[position].date }
@@ -89,6 +107,9 @@ pub fn History.fall(self, episode: Episode) -> Bridge {
 }
 
 pub fn History.last(self) -> Size { @fund.valuations.size - 1 }
+
+// Where an episode's drawing starts in the first panel.
+pub fn History.start(self, episode: Episode) -> Size { max(episode.peak, @opening) }
 
 // Where an episode's drawing stops.
 pub fn History.end(self, episode: Episode) -> Size { episode.recovery else @last() }

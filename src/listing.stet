@@ -1,4 +1,4 @@
-// Lists every episode as CSV, the worst first.
+// Lists the period's episodes as CSV, the worst first.
 import csv
 import time { Date }
 import ./history { History }

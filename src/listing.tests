@@ -1,12 +1,6 @@
 import ./market { Close, Closes, Market }
 
-test "every episode of a market is listed, the worst first" (
-  first: Close,
-  second: Close,
-  rest: Closes,
-  may_estimate: Bool,
-) {
-  model = Market(first, second, rest)
+fn expect_listed(model: Market, may_estimate: Bool) {
   var expected = List<Text>()
   for at, episode in model.worst(model.closes.size) {
     recovered = episode.recovery.map(recovery => "{model.date(recovery)}") else ""
@@ -21,4 +15,13 @@ test "every episode of a market is listed, the worst first" (
   }
 
   expect render(model.history(), may_estimate).lines()[1..].join("\n") == expected.join("\n")
+}
+
+test "every episode of a market is listed, the worst first" (
+  first: Close,
+  second: Close,
+  rest: Closes,
+  may_estimate: Bool,
+) {
+  for model in Market(first, second, rest).periods() { expect_listed(model, may_estimate) }
 }

@@ -19,6 +19,7 @@ data Options {
   benchmark: cli.File?,  // a CSV file with the columns date and level
   title: Text = "Pension fund underwater chart",  // the heading
   worst: worst.Count = 3,  // how many episodes to label
+  from: Date?,  // open the report at the last valuation on or before this date
   to: Date?,  // close the report at the last valuation on or before this date
   estimate: Bool,  // allow payments between valuations, and estimate the returns around them
   list: Bool,  // list every episode as CSV instead of drawing the chart
@@ -26,7 +27,11 @@ data Options {
 }
 
 Options is cli.Cli {
-  ledger as "LEDGER", benchmark as "-b --benchmark FILE", to as "--to DATE", out as "-o --out FILE"
+  ledger as "LEDGER",
+  benchmark as "-b --benchmark FILE",
+  from as "--from DATE",
+  to as "--to DATE",
+  out as "-o --out FILE"
 }
 
 data Failure { exit_code: u8, message: Text }
@@ -59,8 +64,8 @@ fn refuse_to_overwrite(input: cli.File, out: cli.File?) {
 
 // Returns none if the chosen period is too short.
 fn read_history(text: Str, options: Options) -> History? {
-  days = try period.Choice { to: options.to }.read(text)
-  History(fund.from_days(days, options.estimate))
+  days = try period.Choice { from: options.from, to: options.to }.read(text)
+  History(fund.from_days(days, options.estimate), options.from)
 }
 
 fn run(options: Options) {

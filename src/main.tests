@@ -293,6 +293,25 @@ fn expect_episodes(options: Str, rows: [Str]) {
     == CommandResult { stdout: "{listed.lines()[0]}\n{rows.join("\n")}\n" }
 }
 
+test "an episode that's under water at the opening keeps its whole figures" with scenarios {
+  with_tool(() => {
+    write_ledger(scheme_rows)
+    expect_episodes("--from 2019-04-01", [
+      "1,2018-03-31,2018-09-30,2020-03-31,731,25.00,-250.00,0.00,50.00,-300.00",
+      "2,2020-03-31,2020-09-30,,,10.00,-90.00,0.00,50.00,-140.00",
+    ])
+  })
+}
+
+test "an episode that ends at the opening is left out" with scenarios {
+  with_tool(() => {
+    write_ledger("{scheme_rows}2020-10-25,,,50\n")
+    expect_episodes("--from 2018-03-31 --to 2020-03-30", [
+      "1,2018-03-31,2018-09-30,,,25.00,-250.00,0.00,50.00,-300.00",
+    ])
+  })
+}
+
 test "a recovery after the close isn't known, and a later payment needs no value" with scenarios {
   with_tool(() => {
     write_ledger("{scheme_rows}2020-10-25,,,50\n")
@@ -323,7 +342,14 @@ test "the answer is that of a ledger that ends at the close" with scenarios {
 test "a period with fewer than two valuations is refused" with scenarios {
   with_tool(() => {
     write_ledger(scheme_rows)
-    options = each("--to 2017-09-29", "--to 2000-01-01")
+    options = each(
+      "--to 2017-09-29",
+      "--to 2000-01-01",
+      "--from 2020-09-30",
+      "--from 2019-04-01 --to 2019-09-29",
+      "--from 2020-01-01 --to 2019-01-01",
+    )
+
     expect run_command("fund.csv {options} --list")
       == failure(2, "the chosen period has fewer than two valuations")
   })
@@ -331,7 +357,9 @@ test "a period with fewer than two valuations is refused" with scenarios {
 
 test "an impossible date is refused" with scenarios {
   with_tool(() => {
-    result = run_command("fund.csv --to {each("2021-02-29", "2020-13-01", "2020-6-30", "2020")}")
-    expect result.exit_code == 2 and result.stdout == "" and result.stderr.contains("--to")
+    option = each("--from", "--to")
+    result =
+      run_command("fund.csv {option} {each("2021-02-29", "2020-13-01", "2020-6-30", "2020")}")
+    expect result.exit_code == 2 and result.stdout == "" and result.stderr.contains(option)
   })
 }

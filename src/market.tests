@@ -24,12 +24,18 @@ pub data Close { price: Price, units: Units = 1, gap: Gap = :day, level: Price? 
 
 pub type Closes = List<Close> where it.size <= 16
 
-pub data Market { closes: List<Close> }
+// The period that's reported opens at the valuation in this position.
+pub data Market { closes: List<Close>, opening: Int = 0 }
 
 pub fn Market.new(first: Close, second: Close, rest: [Close]) -> Market {
   var closes: List<Close> = [first, second]
   closes.extend(rest)
   Market { closes }
+}
+
+// The same market for each period that runs to its last valuation, starting with the whole.
+pub fn Market.periods(self) -> List<Market> {
+  List.filled_by(@last(), opening => Market { ..self, opening })
 }
 
 // The last two of its four episodes are as deep as each other, and the last is unfinished. Pensions
@@ -85,7 +91,9 @@ pub fn Market.ledger(self) -> Text {
 }
 
 // What the program makes of the ledger.
-pub fn Market.history(self) -> History { History(fund.from_days(ledger.read(@ledger()))) }
+pub fn Market.history(self) -> History {
+  History(fund.from_days(ledger.read(@ledger())), @date(@opening))
+}
 
 // How far each number stands below the highest so far.
 pub fn depths(numbers: [Int]) -> List<F64> {
@@ -99,7 +107,7 @@ pub fn Market.prices(self) -> List<Int> { List.filled_by(@closes.size, at => @pr
 
 pub fn Market.values(self) -> List<Int> { List.filled_by(@closes.size, at => @value(at)) }
 
-// Looks for each episode from scratch.
+// Looks for each of the period's episodes from scratch.
 pub fn Market.episodes(self) -> List<Episode> {
   prices = @prices()
   var episodes = List<Episode>()
@@ -108,6 +116,7 @@ pub fn Market.episodes(self) -> List<Episode> {
     if prices[..peak].any(price => price > top) or prices[peak + 1] >= top { continue }
     later = prices[peak + 1..]
     spell = later.find_where(price => price >= top)
+    if spell is some(size) and peak + size < @opening { continue }
     lowest = later[..(spell else later.size)].min() else panic("the next price is lower")
     episodes.push(Episode {
       peak,

@@ -40,3 +40,13 @@ test "a row after the close only has to be readable" {
 test "two values for the close are still refused" {
   expect Choice { to: january(4) }.read("{sample()}2020-01-03,8,,") fails Mistake { line: 8, .. }
 }
+
+test "a period needs a valuation after its opening" {
+  (from, to, is_long_enough) = each((2, 3, true), (4, 5, true), (3, 4, false), (5, 3, false))
+  days = Choice { from: january(from), to: january(to) }.read(sample())
+  expect (days is not none) == is_long_enough
+}
+
+test "with only an opening, it closes at the ledger's last valuation" {
+  expect Choice { from: january(4) }.read(sample()) == Choice { to: january(5) }.read(sample())
+}

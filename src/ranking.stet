@@ -1,5 +1,5 @@
-// Puts the episodes in order of depth. It compares exact shares, since two depths that differ can
-// round to the same float.
+// Puts the period's episodes in order of depth. It compares exact shares, since two depths that
+// differ can round to the same float.
 import ./episodes { Episode }
 import ./fund { Growth }
 import ./history { History }
@@ -32,12 +32,12 @@ proof fn shares_decide(growths: [Growth], a: Episode, left_a: Share, b: Episode,
 }
 
 pub fn worst_first(history: History) -> List<Episode> {
-  claim is_permutation(result, history.drawdowns.episodes)
+  claim is_permutation(result, history.episodes())
   claim are_ranked(history.fund.growths, result)
 
   // The rounded depths give nearly the right order, so most episodes need one exact comparison.
   growths = history.fund.growths
-  roughly = history.drawdowns.episodes.sorted_by(episode => -episode.depth)
+  roughly = history.episodes().sorted_by(episode => -episode.depth)
   var ranked = List<Episode>(), shares = List<Share>()
   for at, episode in roughly {
     invariant is_permutation(ranked, roughly[..at]) and are_ranked(growths, ranked)

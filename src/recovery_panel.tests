@@ -160,6 +160,10 @@ test "it shows those of any market" (
   expect_drawn(Market(first, second, rest), count)
 }
 
+test "it draws a period's episodes whole, even from before its opening" {
+  expect_drawn(each(sample_beside([4, 2, 5, 5, 5, 6, 6, 1, 3, 5, 6, 4]).periods()), 6)
+}
+
 test "it shows them in days, months or years" {
   gap = each(market.Gap.all)
   closes = sample_beside([6, 5, 4, 3, 2, 1, 1, 2, 3, 4, 5, 6]).closes

@@ -11,7 +11,7 @@ pub type Count = Int where 1 <= it <= colors.size, "must be from 1 to 6"
 pub data Ranked { rank: Int, color: Text, episode: Episode }
 
 pub fn pick(history: History, count: Count) -> List<Ranked> {
-  claim result.size == min(count, history.drawdowns.episodes.size)
+  claim result.size == min(count, history.episodes().size)
   claim every at, ranked in result {
     ranked.rank == at + 1 and identical(ranked.episode, ranking.worst_first(history)[at])
   }
