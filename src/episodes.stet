@@ -5,8 +5,8 @@ import ./performance { Standing, is_depth, is_first_low, is_last_peak, is_lower 
 // One spell below a peak. Its dates are positions in the fund's list of valuations.
 pub data Episode { peak: Size, low: Size, recovery: Size?, depth: F64 }
 
-// The depth on each date, and the episodes in date order.
-pub data Drawdowns { depths: List<F64>, episodes: List<Episode> }
+// The depth and the last peak on each date, and the episodes in date order.
+pub data Drawdowns { depths: List<F64>, peaks: List<Size>, episodes: List<Episode> }
 
 // The first date that's no longer under water, or the number of dates if there's none.
 spec fn Episode.stop(self, dates: Int) -> Int { @recovery else dates }
@@ -74,7 +74,11 @@ pub fn find(growths: [Growth]) -> Drawdowns {
   claim are_depths(growths, result.depths)
 
   standings = performance.standings(growths)
-  Drawdowns { depths: standings.map(standing => standing.depth), episodes: divide(standings) }
+  Drawdowns {
+    depths: standings.map(standing => standing.depth),
+    peaks: standings.map(standing => standing.peak),
+    episodes: divide(standings),
+  }
 }
 
 fn divide(standings: [Standing]) -> List<Episode> {

@@ -6,12 +6,14 @@ fn of_values(values: [Int]) -> Drawdowns {
 }
 
 test "a fund that never falls has no episodes" {
-  expect of_values([5, 5, 6]) == Drawdowns { depths: [0.0, 0.0, 0.0], episodes: [] }
+  expect of_values([5, 5, 6])
+    == Drawdowns { depths: [0.0, 0.0, 0.0], peaks: [0, 1, 2], episodes: [] }
 }
 
 test "an episode starts on the last date at the peak, and its low is the first of equal lows" {
   expect of_values([100, 100, 50, 75, 50, 101]) == Drawdowns {
     depths: [0.0, 0.0, 0.5, 0.25, 0.5, 0.0],
+    peaks: [0, 1, 1, 1, 1, 5],
     episodes: [Episode { peak: 1, low: 2, recovery: 5, depth: 0.5 }],
   }
 }

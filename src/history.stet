@@ -2,6 +2,7 @@
 import time { Date }
 import ./episodes { Drawdowns, Episode }
 import ./fund { Bridge, Fund, Valuation }
+import ./ledger { Money }
 import ./performance
 
 // The period that's reported runs from the valuation at `opening` to the last. The drawdowns are
@@ -88,6 +89,8 @@ pub fn History.episodes(self) -> List<Episode> {
 }
 
 pub fn History.date(self, position: Size) -> Date { @fund.valuations[position].date }
+
+pub fn History.value(self, position: Size) -> Money { @fund.valuations[position].value }
 
 // Counts from the peak.
 pub fn History.days_to_recover(self, episode: Episode) -> Int? {

@@ -1,9 +1,11 @@
-// Lists the period's episodes as CSV, the worst first.
+// Lists the period as CSV: either its episodes, the worst first, or its scheme years.
 import csv
 import time { Date }
 import ./history { History }
 import ./ledger { Money }
 import ./ranking
+import ./wording
+import ./years { YearEnd }
 
 data Line {
   rank: Int,
@@ -21,14 +23,26 @@ data Line {
 
 Line is csv.Csv
 
-// The `estimated` column is there only if estimates were allowed. Like the chart's note, it's about
-// the whole ledger, since one estimate can move every later peak and rank.
+data YearLine {
+  year: Text,
+  from: Date,
+  to: Date,
+  opening_value: Money,
+  investments: Money,
+  contributions: Money,
+  payouts: Money,
+  closing_value: Money,
+  return_percent: Text,
+  benchmark_percent: Text?,
+  depth_percent: Text,
+  gain_needed_percent: Text?,
+  estimated: Text?,  // This has to be none if its column is left out.
+}
+
+YearLine is csv.Csv
+
 pub fn render(history: History, may_estimate: Bool) -> Text {
-  var writer = csv.Writer.for_programs(',', line_ending: :lf)
-  columns = csv.column_names<Line>().filter(name => may_estimate or name != "estimated")
-  writer.write_row(columns)
-  writer.use_header(columns)
-  answer = if history.fund.is_estimated { "yes" } else { "no" }
+  var writer = start(csv.column_names<Line>(), may_estimate)
   for at, episode in ranking.worst_first(history) {
     fall = history.fall(episode)
     line = Line {
@@ -37,12 +51,12 @@ pub fn render(history: History, may_estimate: Bool) -> Text {
       low: history.date(episode.low),
       recovered: episode.recovery.map(recovery => history.date(recovery)),
       days_to_recover: history.days_to_recover(episode),
-      depth_percent: (episode.depth * 100.0).to_fixed(2),
+      depth_percent: depth_percent(episode.depth),
       investments: fall.investments,
       contributions: fall.contributions,
       payouts: fall.payouts,
       change_in_value: fall.change,
-      estimated: if may_estimate { answer } else { none },
+      estimated: estimated(history, may_estimate),
     }
 
     writer.write_record(line) catch _ { panic("each field fits in a cell") }
@@ -50,3 +64,46 @@ pub fn render(history: History, may_estimate: Bool) -> Text {
 
   writer.take_text()
 }
+
+pub fn render_years(history: History, year_end: YearEnd, may_estimate: Bool) -> Text {
+  var writer = start(csv.column_names<YearLine>(), may_estimate)
+  for row in years.divide(history, year_end).rows() {
+    line = YearLine {
+      year: row.year.map(year => "{year}") else "total",
+      from: history.date(row.from),
+      to: history.date(row.to),
+      opening_value: history.value(row.from),
+      investments: row.amounts.investments,
+      contributions: row.amounts.contributions,
+      payouts: row.amounts.payouts,
+      closing_value: history.value(row.to),
+      return_percent: wording.percent(row.growth, 2),
+      benchmark_percent: none,
+      depth_percent: depth_percent(history.drawdowns.depths[row.to]),
+      gain_needed_percent: row.gain_needed().map(gain => wording.percent(gain, 2)),
+      estimated: estimated(history, may_estimate),
+    }
+
+    writer.write_record(line) catch _ { panic("each field fits in a cell") }
+  }
+
+  writer.take_text()
+}
+
+// The `estimated` column is there only if estimates were allowed.
+fn start(names: [Text], may_estimate: Bool) -> csv.Writer {
+  var writer = csv.Writer.for_programs(',', line_ending: :lf)
+  columns = names.filter(name => may_estimate or name != "estimated")
+  writer.write_row(columns)
+  writer.use_header(columns)
+  writer
+}
+
+// Like the chart's note, it's about the whole ledger up to the close, since one estimate can move
+// every later peak and rank.
+fn estimated(history: History, may_estimate: Bool) -> Text? {
+  if not may_estimate { return none }
+  if history.fund.is_estimated { "yes" } else { "no" }
+}
+
+fn depth_percent(depth: F64) -> Text { (depth * 100.0).to_fixed(2) }

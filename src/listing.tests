@@ -1,4 +1,5 @@
 import ./market { Close, Closes, Market }
+import ./samples { date }
 
 fn expect_listed(model: Market, may_estimate: Bool) {
   var expected = List<Text>()
@@ -24,4 +25,43 @@ test "every episode of a market is listed, the worst first" (
   may_estimate: Bool,
 ) {
   for model in Market(first, second, rest).periods() { expect_listed(model, may_estimate) }
+}
+
+// The prices are small, so no such change is within a float's error of half a hundredth.
+fn percent_change(from: Int, to: Int) -> Text { (F64(to - from) * 100.0 / F64(from)).to_fixed(2) }
+
+fn expect_years_listed(model: Market, month: Int, day: Int) {
+  expected = model.years(month, day).map(year => {
+    name = year.name.map(number => "{number}") else "total"
+    amounts = model.bridge(year.from, year.to)
+    price = model.price(year.to)
+    top = model.top_price(year.to)
+    "{name},{model.date(year.from)},{model.date(year.to)},{model.value(year.from)}.00,"
+      + "{amounts.investments},{amounts.contributions},{amounts.payouts},{model.value(year.to)}.00,"
+      + "{percent_change(model.price(year.from), price)},,"
+      + "{percent_change(top, price).trim_prefix("-")},{percent_change(price, top)}"
+  })
+
+  listed = render_years(model.history(), YearEnd { month, day }, false)
+  expect listed.lines()[1..].join("\n") == expected.join("\n")
+}
+
+type DayOfYear = Int where 0 <= it < 366
+
+test "every year of any period is listed, wherever the years end" (
+  first: Close,
+  second: Close,
+  rest: Closes,
+  end_day: DayOfYear,
+) {
+  end = date("2020-01-01").plus_days(end_day) else panic("it's in 2020")
+  for model in Market(first, second, rest).periods() {
+    expect_years_listed(model, end.month, end.day)
+  }
+}
+
+test "a valuation on the year's last day is in that year" {
+  model = market.sample()
+  end = model.date(each(0..=model.last()))
+  expect_years_listed(model, end.month, end.day)
 }

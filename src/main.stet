@@ -11,6 +11,7 @@ import ./listing
 import ./period
 import ./sheet { Mistake }
 import ./worst
+import ./years { YearEnd }
 
 // Draws, as SVG, how far a fund's investments stood below their last peak. LEDGER is a CSV file
 // with the columns date, value, contribution and payout.
@@ -21,8 +22,9 @@ data Options {
   worst: worst.Count = 3,  // how many episodes to label
   from: Date?,  // open the report at the last valuation on or before this date
   to: Date?,  // close the report at the last valuation on or before this date
+  years: YearEnd?,  // add a table of the scheme years that end on this day
   estimate: Bool,  // allow payments between valuations, and estimate the returns around them
-  list: Bool,  // list every episode as CSV instead of drawing the chart
+  list: Bool,  // list the episodes, or the years, as CSV instead of drawing the chart
   out: cli.File?,  // save to this file instead of printing
 }
 
@@ -31,6 +33,7 @@ Options is cli.Cli {
   benchmark as "-b --benchmark FILE",
   from as "--from DATE",
   to as "--to DATE",
+  years as "--years MM-DD",
   out as "-o --out FILE"
 }
 
@@ -81,7 +84,9 @@ fn run(options: Options) {
     supplied = load(file, text => benchmark.read(text, history.fund.valuations))
   }
 
-  output = if options.list {
+  output = if options.list and options.years is some(year_end) {
+    listing.render_years(history, year_end, options.estimate)
+  } else if options.list {
     listing.render(history, options.estimate)
   } else {
     chart.render(options.title, history, supplied, options.worst)

@@ -363,3 +363,60 @@ test "an impossible date is refused" with scenarios {
     expect result.exit_code == 2 and result.stdout == "" and result.stderr.contains(option)
   })
 }
+
+const years_heading = "year,from,to,opening_value,investments,contributions,payouts,closing_value,"
+  + "return_percent,benchmark_percent,depth_percent,gain_needed_percent"
+
+fn expect_years(options: Str, rows: [Str]) {
+  last_column = if options.contains("--estimate") { ",estimated" } else { "" }
+  expect run_command("fund.csv {options} --list")
+    == CommandResult { stdout: "{years_heading}{last_column}\n{rows.join("\n")}\n" }
+}
+
+test "the years cover just the period, and their depths are from an earlier peak" with scenarios {
+  with_tool(() => {
+    write_ledger(scheme_rows)
+    expect_years("--from 2018-12-31 --to 2019-12-31 --years 03-31", [
+      "2019,2018-09-30,2019-03-29,700.00,140.00,30.00,70.00,800.00,20.00,,10.00,11.11",
+      "2020,2019-03-29,2019-09-30,800.00,40.00,0.00,40.00,800.00,5.00,,5.50,5.82",
+      "total,2018-09-30,2019-09-30,700.00,180.00,30.00,110.00,800.00,26.00,,5.50,5.82",
+    ])
+  })
+}
+
+test "a fund that shrank on pensions alone has figures for each year that's valued" with scenarios {
+  with_tool(() => {
+    write_ledger(
+      "2019-02-28,1000,,10\n2019-08-25,,,60\n2020-02-29,940,,\n2020-03-01,900,,40\n"
+        + "2023-02-28,760,20,160\n"
+    )
+    expect_years("--estimate --years 02-29", [
+      "2020,2019-02-28,2020-02-29,1000.00,0.00,0.00,60.00,940.00,0.00,,0.00,0.00,yes",
+      "2021,2020-02-29,2020-03-01,940.00,0.00,0.00,40.00,900.00,0.00,,0.00,0.00,yes",
+      "2023,2020-03-01,2023-02-28,900.00,0.00,20.00,160.00,760.00,0.00,,0.00,0.00,yes",
+      "total,2019-02-28,2023-02-28,1000.00,0.00,20.00,260.00,760.00,0.00,,0.00,0.00,yes",
+    ])
+  })
+}
+
+test "after a total loss a year has its own return, and no gain would be enough" with scenarios {
+  with_tool(() => {
+    write_ledger(
+      "2019-12-31,100000,,\n2020-12-31,99999,,\n2021-06-30,0,,\n2021-12-31,500,500,\n"
+        + "2022-12-31,540,,10\n"
+    )
+    expect_years("--from 2000-01-01 --years 12-31", [
+      "2020,2019-12-31,2020-12-31,100000.00,-1.00,0.00,0.00,99999.00,0.00,,0.00,0.00",
+      "2021,2020-12-31,2021-12-31,99999.00,-99999.00,500.00,0.00,500.00,-100.00,,100.00,",
+      "2022,2021-12-31,2022-12-31,500.00,50.00,0.00,10.00,540.00,10.00,,100.00,",
+      "total,2019-12-31,2022-12-31,100000.00,-99950.00,500.00,10.00,540.00,-100.00,,100.00,",
+    ])
+  })
+}
+
+test "an impossible year end is refused" with scenarios {
+  with_tool(() => {
+    result = run_command("fund.csv --years 02-30 --list")
+    expect result.exit_code == 2 and result.stdout == "" and result.stderr.contains("MM-DD")
+  })
+}

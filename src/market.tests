@@ -152,9 +152,9 @@ pub fn Market.days_to_recover(self, episode: Episode) -> Int? {
 
 // The investments' part is the change in price on the units that were held, and not what's left
 // over.
-pub fn Market.fall(self, episode: Episode) -> Bridge {
+pub fn Market.bridge(self, from: Int, to: Int) -> Bridge {
   var investments = 0, contributions = 0, payouts = 0
-  for at in episode.peak + 1..=episode.low {
+  for at in from + 1..=to {
     investments += @closes[at - 1].units * (@price(at) - @price(at - 1))
     contributions += @contribution(at)
     payouts += @payout(at)
@@ -164,6 +164,31 @@ pub fn Market.fall(self, episode: Episode) -> Bridge {
     investments: Money(investments),
     contributions: Money(contributions),
     payouts: Money(payouts),
-    change: Money(@value(episode.low) - @value(episode.peak)),
+    change: Money(@value(to) - @value(from)),
   }
+}
+
+pub fn Market.fall(self, episode: Episode) -> Bridge { @bridge(episode.peak, episode.low) }
+
+// A row of the table of years, between the valuations in these positions.
+pub data Year { name: Int?, from: Int, to: Int }
+
+// Goes through the calendar, and looks for the last valuation by each year's end. The total is
+// last.
+pub fn Market.years(self, month: Int, day: Int) -> List<Year> {
+  var found = List<Year>(), from = @opening
+  for year in 2020..=@date(@last()).year + 1 {
+    end = Date.of(year, month, day) else Date.of(year, 2, 28) else panic("it's a date")
+    to = List.filled_by(@closes.size, at => @date(at)).count(each => each <= end) - 1
+    if to > from {
+      found.push(Year { name: year, from, to })
+      from = to
+    }
+  }
+
+  found + [Year { name: none, from: @opening, to: @last() }]
+}
+
+pub fn Market.top_price(self, at: Int) -> Int {
+  @prices()[..=at].max() else panic("there's this one")
 }

@@ -1,6 +1,8 @@
 // Puts dates, depths, money and lengths of time into short words.
+import big { Integer }
 import time { Date }
 import ./ledger { Money }
+import ./performance { Share }
 
 const month_names = [
   "Jan", "Feb", "Mar", "Apr", "May", "Jun", "Jul", "Aug", "Sep", "Oct", "Nov", "Dec",
@@ -25,6 +27,16 @@ pub fn change(amount: Money) -> Text {
 
 pub fn depth(share: F64) -> Text {
   if share < 0.0005 { "under 0.1%" } else { "−{(share * 100.0).to_fixed(1)}%" }
+}
+
+// The gain or loss in a growth, as a number of percent. It's rounded from the exact fraction, so it
+// can be any size, and it has no sign if it rounds to zero.
+pub fn percent(growth: Share, places: Size) -> Text {
+  scaled = growth.part.sub(growth.whole).mul(Integer.from_int(10).pow(places + 2))
+  rounded = scaled.div_rounded(growth.whole, :half_up) else panic("a share's whole is above 0")
+  digits = rounded.abs().decimal().pad_start(places + 1, '0')
+  point = digits.size - places
+  "{if rounded.negative { "-" } else { "" }}{digits[..point]}.{digits[point..]}"
 }
 
 pub const days_per_year = 365.25
@@ -53,6 +65,20 @@ test change {
 test depth {
   0.34949 => "−34.9%"
   0.0001  => "under 0.1%"
+}
+
+test "a percentage is rounded once, and never to minus zero" {
+  (part, whole, expected) = each(
+    (126, 100, "26.00"),
+    (0, 7, "-100.00"),
+    (99_999, 100_000, "0.00"),
+    (99_995, 100_000, "-0.01"),
+    (101_005, 100_000, "1.01"),
+    (1_000_000_000_000_000_000, 1, "99999999999999999900.00"),
+  )
+
+  expect percent(Share { part: Integer.from_int(part), whole: Integer.from_int(whole) }, 2)
+    == expected
 }
 
 test outcome {
