@@ -1,13 +1,16 @@
-// Reads a benchmark, and follows it through the dates of the fund's episodes.
+// Reads a benchmark, and follows it through the dates of the fund's episodes and years.
+import big { Integer }
 import time { Date }
 import ./fund { Valuation }
+import ./performance { Share }
 import ./sheet { Mistake }
 import ./track { Sample, Track }
 
 // A month's last working day can be this long before its end, which is where an index dates it.
 const max_days_ahead = 3
 
-// A level that's at most this old is used in preference to a later one.
+// A level that's at most this old is used in preference to a later one, and can give a year's
+// return.
 const max_days_fresh = 7
 
 // Measuring from a level that's older than this would compare different stretches of the calendar.
@@ -86,6 +89,31 @@ fn read_quotes(text: Str) -> List<Quote> {
 // Finds the last sighting on or before the date.
 fn Benchmark.latest(self, date: Date) -> Size? {
   Size.of(@sightings.partition_point(sighting => sighting.date <= date) - 1)
+}
+
+// The return between the levels that the valuations on these two dates use. Returns none unless
+// both are fresh, and they're different quotes.
+pub fn Benchmark.growth(self, start: Date, end: Date) -> Share? {
+  first = try @fresh(start)
+  last = try @fresh(end)
+  if first.quoted_on == last.quoted_on { none } else { ratio(last.level, first.level) }
+}
+
+fn Benchmark.fresh(self, date: Date) -> Sighting? {
+  seen = @sightings[try @latest(date)]
+  if time.days_between(seen.quoted_on, date) <= max_days_fresh { seen } else { none }
+}
+
+// It's an exact fraction, since one level over another may be too large for a float.
+fn ratio(level: F64, base: F64) -> Share {
+  Share { part: scaled_up(level), whole: scaled_up(base) }
+}
+
+// Multiplies by a power of two that's large enough to make any float whole.
+fn scaled_up(level: F64) -> Integer {
+  (fraction, exponent) = level.frexp()
+  digits = Integer.from_float(fraction * F64(1 << 53)) else panic("a level is finite")
+  digits.shl(exponent + 1100)
 }
 
 // Measures the benchmark against where it stood at `start`, through its deepest fall to the first

@@ -3,6 +3,7 @@ import ./history { History }
 import ./ledger
 import ./samples { daily_fund, date }
 import ./track
+import ./wording
 
 fn january(day: Int) -> Date { date("2020-01-{day.zero_pad(2)}") }
 
@@ -201,4 +202,32 @@ test "it does so on either side of each limit" {
 
 test "the last valuation can look three days ahead too" {
   expect_days_used([1, 20], [1, 2, each(21..=24)])
+}
+
+// The fund is valued on 10, 12 and 31 January, and the return is from the first of those.
+fn return_to(day: Int, quotes: Str) -> Text? {
+  levels = quotes.words().map(quote => "2020-01-{quote}\n").join("")
+  benchmark = read("date,level\n{levels}", valued_on([10, 12, 31]))
+  benchmark.growth(january(10), january(day)).map(growth => wording.percent(growth, 2))
+}
+
+test "a return is between the levels that its two valuations use" {
+  expect return_to(31, "09,1 10,108 11,1 30,1 31,102.6") == "-5.00"
+  expect return_to(31, "01,1 11,100 31,125") == "25.00"
+}
+
+test "each of them may be seven days old, and no more" {
+  expect return_to(31, "03,100 24,110") == "10.00"
+  expect return_to(31, each("02,100 24,110", "03,100 23,110")) is none
+}
+
+test "there's no return if a level is missing, or both valuations use one quote" {
+  expect return_to(31, "12,100 31,110") is none
+  expect return_to(12, each("09,100 31,110", "11,100 31,110")) is none
+  expect return_to(12, "09,100 12,100") == "0.00"
+}
+
+test "levels of any size have a return" {
+  expect return_to(31, "10,1e308 31,5e-324") == "-100.00"
+  expect return_to(31, "10,1e-300 31,1e300") is some(percent) and percent.size > 600
 }

@@ -1,6 +1,7 @@
 // Lists the period as CSV: either its episodes, the worst first, or its scheme years.
 import csv
 import time { Date }
+import ./benchmark { Benchmark }
 import ./history { History }
 import ./ledger { Money }
 import ./ranking
@@ -65,7 +66,12 @@ pub fn render(history: History, may_estimate: Bool) -> Text {
   writer.take_text()
 }
 
-pub fn render_years(history: History, year_end: YearEnd, may_estimate: Bool) -> Text {
+pub fn render_years(
+  history: History,
+  benchmark: Benchmark?,
+  year_end: YearEnd,
+  may_estimate: Bool,
+) -> Text {
   var writer = start(csv.column_names<YearLine>(), may_estimate)
   for row in years.divide(history, year_end).rows() {
     line = YearLine {
@@ -78,7 +84,8 @@ pub fn render_years(history: History, year_end: YearEnd, may_estimate: Bool) -> 
       payouts: row.amounts.payouts,
       closing_value: history.value(row.to),
       return_percent: wording.percent(row.growth, 2),
-      benchmark_percent: none,
+      benchmark_percent: row.benchmark_growth(history, benchmark)
+        .map(growth => wording.percent(growth, 2)),
       depth_percent: depth_percent(history.drawdowns.depths[row.to]),
       gain_needed_percent: row.gain_needed().map(gain => wording.percent(gain, 2)),
       estimated: estimated(history, may_estimate),

@@ -42,7 +42,7 @@ fn expect_years_listed(model: Market, month: Int, day: Int) {
       + "{percent_change(top, price).trim_prefix("-")},{percent_change(price, top)}"
   })
 
-  listed = render_years(model.history(), YearEnd { month, day }, false)
+  listed = render_years(model.history(), none, YearEnd { month, day }, false)
   expect listed.lines()[1..].join("\n") == expected.join("\n")
 }
 

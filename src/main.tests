@@ -373,6 +373,31 @@ fn expect_years(options: Str, rows: [Str]) {
     == CommandResult { stdout: "{years_heading}{last_column}\n{rows.join("\n")}\n" }
 }
 
+const scheme_levels = """
+  date,level
+  2017-03-31,100
+  2018-03-31,108
+  2018-09-30,90
+  2019-03-31,102.6
+  2019-09-30,105
+  2020-03-24,123.12
+  2020-09-22,118
+  """
+
+test "a year has the benchmark's return if both of its levels are fresh" with scenarios {
+  with_tool(() => {
+    write_ledger(scheme_rows)
+    write_file("index.csv", scheme_levels)
+    expect_years("-b index.csv --years 03-31", [
+      "2018,2017-03-31,2018-03-31,1000.00,100.00,0.00,100.00,1000.00,10.00,8.00,0.00,0.00",
+      "2019,2018-03-31,2019-03-29,1000.00,-110.00,30.00,120.00,800.00,-10.00,-5.00,10.00,11.11",
+      "2020,2019-03-29,2020-03-31,800.00,200.00,20.00,120.00,900.00,26.00,20.00,0.00,0.00",
+      "2021,2020-03-31,2020-09-30,900.00,-90.00,0.00,50.00,760.00,-10.00,,10.00,11.11",
+      "total,2017-03-31,2020-09-30,1000.00,100.00,50.00,390.00,760.00,12.27,,10.00,11.11",
+    ])
+  })
+}
+
 test "the years cover just the period, and their depths are from an earlier peak" with scenarios {
   with_tool(() => {
     write_ledger(scheme_rows)

@@ -1,5 +1,6 @@
 // Divides the period into scheme years, and works out each one's figures.
 import time { Date }
+import ./benchmark { Benchmark }
 import ./fund { Bridge }
 import ./history { History }
 import ./performance { Share }
@@ -66,4 +67,8 @@ fn measure(history: History, year: Int?, from: Size, to: Size) -> Row {
 // The growth that would regain the peak. There's none after a total loss.
 pub fn Row.gain_needed(self) -> Share? {
   if @left.part.is_zero() { none } else { Share { part: @left.whole, whole: @left.part } }
+}
+
+pub fn Row.benchmark_growth(self, history: History, supplied: Benchmark?) -> Share? {
+  (try supplied).growth(history.date(@from), history.date(@to))
 }
