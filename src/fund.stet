@@ -171,6 +171,8 @@ spec fn have_returns(days: [Day], end: Int) -> Bool {
 // The change in value between two valuations, split by its cause.
 pub data Bridge { investments: Money, contributions: Money, payouts: Money, change: Money }
 
+pub fn Bridge.amounts(self) -> List<Money> { [@investments, @contributions, @payouts, @change] }
+
 pub fn bridge(opening: Valuation, closing: Valuation) -> Bridge {
   claim result.investments.units == earned(opening, closing)
   claim result.contributions == closing.paid_in - opening.paid_in

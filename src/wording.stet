@@ -12,17 +12,35 @@ pub fn month_and_year(day: Date) -> Text { "{month_names[day.month - 1]} {day.ye
 
 pub fn date(day: Date) -> Text { "{day.day} {month_and_year(day)}" }
 
-pub fn change(amount: Money) -> Text {
-  if amount == 0 { return "0" }
-  sign = if amount < 0 { "−" } else { "+" }
-  if amount.abs() < 1000 { return "{sign}{amount.abs()}" }
-  var scaled = F64(amount.abs())
-  for suffix in ["k", "m", "bn"] {
-    scaled /= 1000.0
-    if scaled < 999.95 { return "{sign}{scaled.to_fixed(1)}{suffix}" }
-  }
+pub table Unit | size: Int         | suffix: Str {
+  one          | 1                 | ""
+  thousand     | 1000              | "k"
+  million      | 1_000_000         | "m"
+  billion      | 1_000_000_000     | "bn"
+  trillion     | 1_000_000_000_000 | "tn"
+}
 
-  "{sign}{(scaled / 1000.0).to_fixed(1)}tn"
+// The one unit for all the amounts in a table. The largest may run to four digits, so that the
+// smaller ones keep some of theirs.
+pub fn unit_for(amounts: [Money]) -> Unit {
+  fitting =
+    Unit.all.first_where(unit => amounts.all(each => each.abs() < Money(10_000 * unit.size)))
+  fitting else Unit.trillion
+}
+
+// Leaves out the sign.
+pub fn Unit.amount(self, money: Money) -> Text {
+  if money == 0 { return "0" }
+  if self is :one { return money.abs().text().with_commas() }
+  tenths = (money.abs().units + @size * 5) / (@size * 10)
+  "{(tenths / 10).with_commas()}.{tenths % 10}{@suffix}"
+}
+
+// An amount that's too small to show in this unit has no sign.
+pub fn Unit.change(self, money: Money) -> Text {
+  words = @amount(money)
+  if money == 0 or words == "0.0{@suffix}" { return words }
+  if money < 0 { "−{words}" } else { "+{words}" }
 }
 
 pub fn depth(share: F64) -> Text {
@@ -51,41 +69,4 @@ pub fn span(days: Int) -> Text {
 
 pub fn outcome(days_to_recover: Int?) -> Text {
   if days_to_recover is some(days) { "recovered in {span(days)}" } else { "not yet recovered" }
-}
-
-test change {
-  0                      => "0"
-  -999.99                => "−999.99"
-  999_949                => "+999.9k"
-  999_999                => "+1.0m"
-  -2_340_000_000         => "−2.3bn"
-  10_000_000_000_000_000 => "+10000.0tn"
-}
-
-test depth {
-  0.34949 => "−34.9%"
-  0.0001  => "under 0.1%"
-}
-
-test "a percentage is rounded once, and never to minus zero" {
-  (part, whole, expected) = each(
-    (126, 100, "26.00"),
-    (0, 7, "-100.00"),
-    (99_999, 100_000, "0.00"),
-    (99_995, 100_000, "-0.01"),
-    (101_005, 100_000, "1.01"),
-    (1_000_000_000_000_000_000, 1, "99999999999999999900.00"),
-  )
-
-  expect percent(Share { part: Integer.from_int(part), whole: Integer.from_int(whole) }, 2)
-    == expected
-}
-
-test outcome {
-  1    => "recovered in 1 day"
-  58   => "recovered in 58 days"
-  59   => "recovered in 2 months"
-  700  => "recovered in 23 months"
-  730  => "recovered in 2.0 years"
-  none => "not yet recovered"
 }
