@@ -59,7 +59,7 @@
 - A year's return and gain needed are rounded from exact fractions, with halves going away from
   zero. Its depth is rounded as an episode's is, so an exact half can go either way.
 - The chart's table of years has a benchmark column only if there's a benchmark. It says "no data"
-  or "n/a" where the list is empty, and "over 9,999%" for a figure that's too wide.
+  or "n/a" where the list is empty, and "over 9999%" for a figure that's too wide.
 - A table's unit is the smallest of 1, k, m, bn and tn that keeps its amounts under 10,000.
   Each is rounded by itself, so a row can be out in its last digit.
 - `--out` never overwrites an input.

@@ -8,11 +8,19 @@ import ./recovery_panel
 import ./svg { Block, Font }
 import ./wording
 import ./worst
+import ./years { YearEnd }
+import ./years_table
 
 const estimate_note = "Some money moved between valuations, so the depths and recovery dates are "
   + "estimates (Modified Dietz)."
 
-pub fn render(title: Str, history: History, benchmark: Benchmark?, count: worst.Count) -> Text {
+pub fn render(
+  title: Str,
+  history: History,
+  benchmark: Benchmark?,
+  count: worst.Count,
+  year_end: YearEnd? = none,
+) -> Text {
   picked = worst.pick(history, count)
   var blocks: List<Block> = [header(title, history), depth_panel.draw(history, picked)]
   if picked.is_empty() {
@@ -22,6 +30,7 @@ pub fn render(title: Str, history: History, benchmark: Benchmark?, count: worst.
     blocks.push(falls_table.draw(history, picked))
   }
 
+  if year_end is some(end) { blocks.push(years_table.draw(history, benchmark, end)) }
   if history.fund.is_estimated { blocks.push(note(estimate_note)) }
   svg.document(title, blocks)
 }

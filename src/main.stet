@@ -89,7 +89,7 @@ fn run(options: Options) {
   } else if options.list {
     listing.render(history, options.estimate)
   } else {
-    chart.render(options.title, history, supplied, options.worst)
+    chart.render(options.title, history, supplied, options.worst, options.years)
   }
 
   io.save_or_print(options.out?.path(), add => add(output)) catch e {

@@ -445,3 +445,34 @@ test "an impossible year end is refused" with scenarios {
     expect result.exit_code == 2 and result.stdout == "" and result.stderr.contains("MM-DD")
   })
 }
+
+test "the chart covers the period, and has its years" with scenarios {
+  with_tool(() => {
+    write_ledger(scheme_rows)
+    write_file("index.csv", scheme_levels)
+    expect run_command("fund.csv -b index.csv --from 2019-04-01 --years 03-31 -o chart.svg")
+      == CommandResult {}
+    page = read_file("chart.svg") else panic("it was saved")
+    picture.expect_legible(page)
+    expect page.contains(">29 Mar 2019 to 30 Sep 2020. 2 episodes.")
+    expect page.contains(">#1: −25.0% (low came earlier)<") and page.contains(">#2: −10.0%<")
+
+    depths = picture.panel(page, "Depth below the last peak")
+    scales = depths.scales(picture.read_date)
+    start = scales.plotted(depths.all("polygon"))[1].spot()
+    expect picture.is_near(start.x, scales.x(picture.read_date("29 Mar 2019")))
+    expect picture.is_near(start.y, scales.y(0.1))
+
+    by_year = picture.panel(page, "Scheme year by scheme year")
+    rows = ["Year", "2020", "2021", "Total"].map(name => {
+      by_year.row(by_year.text(name))[8..].map(cell => cell.words).join("|")
+    })
+
+    expect rows == [
+      "Return|Benchmark|Depth|Gain needed",
+      "26.0%|20.0%|0.0%|0.0%",
+      "−10.0%|no data|−10.0%|11.1%",
+      "13.4%|no data|−10.0%|11.1%",
+    ]
+  })
+}

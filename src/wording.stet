@@ -57,6 +57,12 @@ pub fn percent(growth: Share, places: Size) -> Text {
   "{if rounded.negative { "-" } else { "" }}{digits[..point]}.{digits[point..]}"
 }
 
+// A return, in a form that's short enough for a table's column.
+pub fn growth(share: Share) -> Text {
+  number = percent(share, 1)
+  if number.size > "9999.9".size { "over 9999%" } else { "{number.replace("-", "−")}%" }
+}
+
 pub const days_per_year = 365.25
 pub const days_per_month = days_per_year / 12.0
 
