@@ -43,11 +43,8 @@ pub fn draw(history: History, worst: [Ranked]) -> Block {
     parts.push(episode_area(frame, history, episode, color))
   }
 
-  // With several points to a pixel, a full-width line would blot out the areas.
-  is_dense = value_curve.size > 2000
-  parts.push(
-    svg.curve(value_curve, if is_dense { Pen { ..value_pen, width: 0.3 } } else { value_pen })
-  )
+  loss_curve = trace_depths(frame, history, history.drawdowns.depths, opening, history.last())
+  parts.push(value_line(value_curve, loss_curve))
   parts.push(frame.waterline())
   for at, ranked in worst {
     parts.push(labels[at].draw(frame, label_lanes[at], ranked.color))
@@ -64,6 +61,32 @@ fn trace_depths(frame: Plot, history: History, depths: [F64], from: Size, to: Si
     to - from + 1,
     at => frame.point(axes.day(history.date(from + at)), depths[from + at]),
   )
+}
+
+// Where contributions hide a loss, the line runs inside a colored area, so it has a white edge
+// there.
+fn value_line(value: [Point], loss: [Point]) -> Html {
+  // With several points to a pixel, a full-width line would blot out the areas.
+  pen = if value.size > 2000 { Pen { ..value_pen, width: 0.3 } } else { value_pen }
+  edge = Pen { color: "white", width: pen.width * 4.0 }
+  edges = stretches_inside(value, loss).map(stretch => svg.curve(stretch, edge))
+  Html.join(edges + [svg.curve(value, pen)])
+}
+
+// Each run of steps that start or end with the value at least a pixel above the loss.
+fn stretches_inside(value: [Point], loss: [Point]) -> List<List<Point>> {
+  is_inside = List.filled_by(value.size, at => loss[at].y - value[at].y >= 1.0)
+  var stretches = List<List<Point>>()
+  for at in 1..value.size {
+    if not is_inside[at - 1] and not is_inside[at] { continue }
+    if at > 1 and is_inside[at - 1] and edit stretches.last() is some(stretch) {
+      stretch.push(value[at])
+    } else {
+      stretches.push([value[at - 1], value[at]])
+    }
+  }
+
+  stretches
 }
 
 fn episode_area(frame: Plot, history: History, episode: Episode, color: Str) -> Html {

@@ -43,6 +43,28 @@ fn Drawn.expect_value(self) {
   expect @scales.shows(only(lines), curve)
 }
 
+// The value's line has a white edge on just the steps with an end inside an episode's area. The
+// edge is painted over the areas, and under the line.
+fn Drawn.expect_edges(self) {
+  stroke = @key("polyline", "Fall in the fund").stroke
+  line = only(@scales.plotted(@panel.all("polyline")).filter(each => each.stroke == stroke))
+  edges = @panel.all("polyline").filter(each => each.stroke == "white")
+  for edge in edges {
+    expect edge.size >= line.size + 2.0
+    expect @areas().all(area => @order(area) < @order(edge)) and @order(edge) < @order(line)
+  }
+
+  losses = market.depths(@model.prices())[@model.opening..]
+  for at in 1..line.spots.size {
+    step = line.spots[at - 1..=at]
+    has_edge = edges.any(edge => step.all(spot => edge.spots.has(spot)))
+    inside = max(@scales.y(losses[at - 1]) - step[0].y, @scales.y(losses[at]) - step[1].y)
+    expect is_near(inside, 1.0) or has_edge == (inside > 1.0)
+  }
+}
+
+fn Drawn.order(self, mark: Mark) -> Int { @panel.marks.find(mark) else panic("it's drawn") }
+
 // Every episode is filled in, in its label's color if it has one, and nothing else is.
 fn Drawn.expect_episodes(self) {
   depths = market.depths(@model.prices())
@@ -90,6 +112,7 @@ fn expect_drawn(model: Market, count: worst.Count) {
   drawn = Drawn(model, count)
   expect drawn.scales.are_even()
   drawn.expect_value()
+  drawn.expect_edges()
   drawn.expect_episodes()
   drawn.expect_labels()
 }
