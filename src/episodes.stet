@@ -56,6 +56,10 @@ pub spec fn are_depths(growths: [Growth], depths: [F64]) -> Bool {
   }
 }
 
+pub spec fn are_peaks(growths: [Growth], peaks: [Size]) -> Bool {
+  peaks.size == growths.size + 1 and every date, peak in peaks { is_last_peak(growths, peak, date) }
+}
+
 // The same shape as `is_episode`, in terms of the standings alone.
 spec fn is_run(standings: [Standing], episode: Episode) -> Bool {
   stop = episode.stop(standings.size)
@@ -72,6 +76,7 @@ pub fn find(growths: [Growth]) -> Drawdowns {
   claim every episode in result.episodes { is_episode(growths, episode) }
   claim miss_no_loss(growths, result.episodes)
   claim are_depths(growths, result.depths)
+  claim are_peaks(growths, result.peaks)
 
   standings = performance.standings(growths)
   Drawdowns {

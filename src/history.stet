@@ -16,6 +16,8 @@ pub type History {
   claim every episode in @drawdowns.episodes { episodes.is_episode(@fund.growths, episode) }
   claim episodes.miss_no_loss(@fund.growths, @drawdowns.episodes)
   claim episodes.are_depths(@fund.growths, @drawdowns.depths)
+  claim episodes.are_peaks(@fund.growths, @drawdowns.peaks)
+  claim @opening < @fund.valuations.size
 
   // Whatever was paid in, no date on which the investments lost money is outside an episode.
   claim every date in 1..@fund.valuations.size {
@@ -52,6 +54,10 @@ proof fn is_bounded_by_investments(fund: Fund, episode: Episode) {
 
 pub fn History.new(take fund: Fund, from: Date? = none) -> History {
   claim identical(result.fund, fund)
+  claim is_opening(fund.valuations, from, result.opening)
+
+  // The opening changes no date's depth, and no episode.
+  claim identical(result.drawdowns, episodes.find(fund.growths))
 
   drawdowns = episodes.find(fund.growths)
   prove every date in 1..fund.valuations.size {
@@ -77,14 +83,39 @@ pub fn History.new(take fund: Fund, from: Date? = none) -> History {
   History { fund, drawdowns, opening }
 }
 
-// The last valuation on or before the date, or else the first.
+// It's the last valuation on or before the date, or else the first.
+spec fn is_opening(valuations: [Valuation], from: Date?, opening: Int) -> Bool {
+  date = from else return opening == 0
+  0 <= opening < valuations.size
+    and (opening == 0 or valuations[opening].date <= date)
+    and every later in opening + 1..valuations.size { date < valuations[later].date }
+}
+
 fn find_opening(valuations: [Valuation], from: Date?) -> Size {
   date = from else return 0
   valuations.find_last_where(valuation => valuation.date <= date) else 0
 }
 
-// Those that are below their peak at some valuation in the period, in date order.
+// It's below its peak at some valuation in the period, the opening included.
+spec fn History.is_in_period(self, episode: Episode) -> Bool {
+  dates = @fund.valuations.size
+  any date in @opening..dates { episode.peak < date < (episode.recovery else dates) }
+}
+
+spec fn is_among(episode: Episode, others: [Episode]) -> Bool {
+  any other in others { identical(other, episode) }
+}
+
+// The period's episodes, in date order.
 pub fn History.episodes(self) -> List<Episode> {
+  claim every episode in result {
+    is_among(episode, @drawdowns.episodes) and @is_in_period(episode)
+  }
+
+  claim every episode in @drawdowns.episodes {
+    if @is_in_period(episode) { is_among(episode, result) }
+  }
+
   @drawdowns.episodes.filter(episode => not (episode.recovery is some(end) and end <= @opening))
 }
 

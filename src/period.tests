@@ -1,5 +1,8 @@
+import ./history { History }
+import ./market { Close, Closes, Market }
 import ./samples { daily_ledger, date }
 import ./sheet { Mistake }
+import ./fund
 
 fn january(day: Int) -> Date { date("2020-01-{day.zero_pad(2)}") }
 
@@ -49,4 +52,15 @@ test "a period needs a valuation after its opening" {
 
 test "with only an opening, it closes at the ledger's last valuation" {
   expect Choice { from: january(4) }.read(sample()) == Choice { to: january(5) }.read(sample())
+}
+
+test "closing early changes no date's depth" (first: Close, second: Close, rest: Closes) {
+  model = Market(first, second, rest)
+  whole = model.history()
+  for close in 1..=model.last() {
+    days = Choice { to: model.date(close) }.read(model.ledger()) else panic("it has two valuations")
+    shorter = History(fund.from_days(days), model.date(close - 1))
+    expect shorter.drawdowns.depths == whole.drawdowns.depths[..=close]
+    expect shorter.value_depths() == whole.value_depths()[..=close]
+  }
 }

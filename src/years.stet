@@ -54,6 +54,8 @@ pub fn divide(history: History, year_end: YearEnd) -> Table {
 }
 
 fn measure(history: History, year: Int?, from: Size, to: Size) -> Row {
+  proved require from <= to < history.fund.valuations.size
+
   Row {
     year,
     from,
