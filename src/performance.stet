@@ -113,6 +113,31 @@ pub spec fn Share.measures(self, growths: [Growth], peak: Int, date: Int) -> Boo
   is_share(growths, peak, date, @part.value(), @whole.value())
 }
 
+// The growths from one date to another, multiplied together, are chained_part / chained_whole.
+// Unlike the ratio of two dates' indexes, that still means something after a total loss.
+pub spec fn chained_part(growths: [Growth], from: Int, to: Int) -> Int {
+  if 0 <= from < to <= growths.size {
+    chained_part(growths, from, to - 1) * growths[to - 1].after
+  } else {
+    1
+  }
+}
+
+pub spec fn chained_whole(growths: [Growth], from: Int, to: Int) -> Int {
+  claim result > 0
+
+  if 0 <= from < to <= growths.size {
+    chained_whole(growths, from, to - 1) * growths[to - 1].before
+  } else {
+    1
+  }
+}
+
+pub spec fn Share.chains(self, growths: [Growth], from: Int, to: Int) -> Bool {
+  @part.value() == chained_part(growths, from, to)
+    and @whole.value() == chained_whole(growths, from, to)
+}
+
 fn Share.one() -> Share {
   Share { part: Integer.from_int(1), whole: Integer.from_int(1) }
 }
@@ -130,6 +155,7 @@ pub fn Share.between(growths: [Growth], peak: Size, date: Size) -> Share {
   claim result.part.value() * numerator(growths, peak) == numerator(growths, date)
   claim result.whole.value() * denominator(growths, peak) == denominator(growths, date)
   claim result.measures(growths, peak, date)
+  claim result.chains(growths, peak, date)
 
   if date == peak { return Share.one() }
   if date == peak + 1 {
@@ -140,6 +166,7 @@ pub fn Share.between(growths: [Growth], peak: Size, date: Size) -> Share {
   }
 
   middle = (peak + date) / 2
+  proof chains_join(growths, peak, middle, date)
   first = Share.between(growths, peak, middle)
   second = Share.between(growths, middle, date)
   Share { part: first.part.mul(second.part), whole: first.whole.mul(second.whole) }

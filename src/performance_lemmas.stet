@@ -11,6 +11,16 @@ proof fn share_scales(growths: [Growth], peak: Int, date: Int, part: Int, whole:
   claim is_share(growths, peak, date, part * scale, whole * scale)
 }
 
+pub proof fn chains_join(growths: [Growth], from: Int, middle: Int, to: Int) {
+  require 0 <= from <= middle <= to <= growths.size
+  claim chained_part(growths, from, middle) * chained_part(growths, middle, to)
+    == chained_part(growths, from, to)
+  claim chained_whole(growths, from, middle) * chained_whole(growths, middle, to)
+    == chained_whole(growths, from, to)
+
+  if middle < to { chains_join(growths, from, middle, to - 1) }
+}
+
 // Two shares of one whole are in the same order as their dates' indexes.
 proof fn parts_compare(
   growths: [Growth],
