@@ -21,3 +21,7 @@ grep -q "^1,1925-12-31,$low,2025-12-31,36525,33.33," list.csv
 
 "$PROGRAM" fund.csv -o chart.svg
 grep -q 'recovered in 100.0 years' chart.svg
+
+"$PROGRAM" fund.csv --years 12-31 --list > years.csv
+test "$(wc -l < years.csv)" -eq 102
+grep -qx 'total,1925-12-31,2025-12-31,900000000.01,0.00,0.00,100000000.00,800000000.01,0.00,,0.00,0.00' years.csv
