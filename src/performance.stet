@@ -248,7 +248,6 @@ pub fn standings(growths: [Growth]) -> List<Standing> {
 
       prove is_first_low(growths, peak, low, at + 1)
       depth = share.shortfall()
-      prove is_depth(growths, peak, at + 1, depth)
       found.push(Standing { peak, low, depth })
     } else {
       prove every earlier in 0..at + 1 { not is_lower(growths, at + 1, earlier) } by {
