@@ -108,6 +108,7 @@ spec fn is_among(episode: Episode, others: [Episode]) -> Bool {
 
 // The period's episodes, in date order.
 pub fn History.episodes(self) -> List<Episode> {
+  claim episodes.are_apart(result)
   claim every episode in result {
     is_among(episode, @drawdowns.episodes) and @is_in_period(episode)
   }
