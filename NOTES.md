@@ -1,9 +1,11 @@
 # Notes
 
 ## Open questions
-- **Should `--years` alone ignore payments after the last valuation?** `--from` alone does, since
-  its period closes at that valuation. `--years` alone chooses no period, so such a ledger is still
-  refused, as it is with no options. Adding `--to` gets the table.
+- **With `--thousands`, may the total be out by a thousand or more, where nothing else adds up?**
+  Rules 1, 11 and 12 can force that. Say a fund worth 10,400 takes in 200 one year and pays out 200
+  the next, five times over. Its value reads 10, 11, 10 and so on, so each payment has to read 1, and
+  their totals read 5 though they're 1,000. The rules are kept. The other ways are a table that
+  doesn't add up, or gains and losses that never happened.
 
 ## Rules that must always hold
 1. Money paid in or out never creates a loss or a recovery by itself.
@@ -25,14 +27,16 @@
 11. Each year opens at the value at which the one before closed. Its investments and contributions,
     less payouts, are its change in value to the penny.
 12. The years' amounts add up to the total's, and before rounding their returns chain to the total's.
+13. `--thousands` adds and drops no row, and changes no rank, date, count of days or percentage.
+    Rules 1, 5, 11 and 12 hold of the thousands as they're listed.
 
 ## Other rules
 - An amount is from 0 to 10^16, with at most two decimals, and so are the totals paid in and out.
   It's written in full, so `5.000` and `1.2E+11` are refused.
 - Payments on one date are added up, but two values or two benchmark levels for a date are refused.
 - Payments before the first valuation are refused, even with `--estimate`, and so are those after
-  the last, unless `--from` or `--to` is given. Those on the first valuation's date are taken to be
-  in its value already.
+  the last, unless `--from` or `--to` is given: `--years` alone isn't enough. Those on the first
+  valuation's date are taken to be in its value already.
 - A second value for a date after the close is ignored. Rows before the opening have to be sound,
   and an estimate among them marks the answer as estimated, since it can move a peak.
 - A gain on an empty fund is refused, and so is a loss of more than there was.
@@ -60,6 +64,13 @@
   zero. Its depth is rounded as an episode's is, so an exact half can go either way.
 - The chart's table of years has a benchmark column only if there's a benchmark. It says "no data"
   or "n/a" where the list is empty, and "over 9999%" for a figure that's too wide.
-- A table's unit is the smallest of 1, k, m, bn and tn that keeps its amounts under 10,000.
-  Each is rounded by itself, so a row can be out in its last digit.
+- In the chart, a table's unit is the smallest of 1, k, m, bn and tn that keeps its amounts under
+  10,000. Each is rounded by itself, so a row can be out in its last digit.
+- With `--thousands`, an episode's change in value goes to the nearest thousand, with halves going
+  away from zero. A year's is the difference between its two rounded values, so the two lists can
+  differ by 1 over the same dates.
+- Investments, contributions and payouts go to their nearest thousands if the row then adds up.
+  Otherwise those nearest to a half go the other way: on a tie, investments first, then contributions.
+- A year's amounts also go the other way, in pairs, if the total would be out by a thousand or more.
+  So a year can read differently in another period's list.
 - `--out` never overwrites an input.
