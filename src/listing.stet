@@ -5,6 +5,7 @@ import ./benchmark { Benchmark }
 import ./history { History }
 import ./ledger { Money }
 import ./ranking
+import ./thousands
 import ./wording
 import ./years { YearEnd }
 
@@ -15,10 +16,10 @@ data Line {
   recovered: Date?,
   days_to_recover: Int?,
   depth_percent: Text,
-  investments: Money,
-  contributions: Money,
-  payouts: Money,
-  change_in_value: Money,
+  investments: Text,
+  contributions: Text,
+  payouts: Text,
+  change_in_value: Text,
   estimated: Text?,  // This has to be none if its column is left out.
 }
 
@@ -42,10 +43,11 @@ data YearLine {
 
 YearLine is csv.Csv
 
-pub fn render(history: History, may_estimate: Bool) -> Text {
+pub fn render(history: History, may_estimate: Bool, in_thousands: Bool) -> Text {
   var writer = start(csv.column_names<Line>(), may_estimate)
   for at, episode in ranking.worst_first(history) {
-    fall = history.fall(episode)
+    exact = history.fall(episode)
+    fall = if in_thousands { thousands.round_fall(exact) } else { exact }
     line = Line {
       rank: at + 1,
       peak: history.date(episode.peak),
@@ -53,10 +55,10 @@ pub fn render(history: History, may_estimate: Bool) -> Text {
       recovered: episode.recovery.map(recovery => history.date(recovery)),
       days_to_recover: history.days_to_recover(episode),
       depth_percent: depth_percent(episode.depth),
-      investments: fall.investments,
-      contributions: fall.contributions,
-      payouts: fall.payouts,
-      change_in_value: fall.change,
+      investments: money(fall.investments, in_thousands),
+      contributions: money(fall.contributions, in_thousands),
+      payouts: money(fall.payouts, in_thousands),
+      change_in_value: money(fall.change, in_thousands),
       estimated: estimated(history, may_estimate),
     }
 
@@ -111,6 +113,10 @@ fn start(names: [Text], may_estimate: Bool) -> csv.Writer {
 fn estimated(history: History, may_estimate: Bool) -> Text? {
   if not may_estimate { return none }
   if history.fund.is_estimated { "yes" } else { "no" }
+}
+
+fn money(amount: Money, in_thousands: Bool) -> Text {
+  if in_thousands { "{thousands.nearest(amount)}" } else { amount.text() }
 }
 
 fn depth_percent(depth: F64) -> Text { (depth * 100.0).to_fixed(2) }

@@ -15,7 +15,7 @@ fn expect_listed(model: Market, may_estimate: Bool) {
     )
   }
 
-  expect render(model.history(), may_estimate).lines()[1..].join("\n") == expected.join("\n")
+  expect render(model.history(), may_estimate, false).lines()[1..].join("\n") == expected.join("\n")
 }
 
 test "every episode of a market is listed, the worst first" (

@@ -25,8 +25,9 @@ data Options {
   years: YearEnd?,  // add a table of the scheme years that end on this day
   estimate: Bool,  // allow payments between valuations, and estimate the returns around them
   list: Bool,  // list the episodes, or the years, as CSV instead of drawing the chart
+  thousands: Bool,  // with --list, give money in whole thousands, rounded so that it adds up
   out: cli.File?,  // save to this file instead of printing
-}
+} where list or not thousands, "--thousands needs --list, since the chart chooses its own units"
 
 Options is cli.Cli {
   ledger as "LEDGER",
@@ -87,7 +88,7 @@ fn run(options: Options) {
   output = if options.list and options.years is some(year_end) {
     listing.render_years(history, supplied, year_end, options.estimate)
   } else if options.list {
-    listing.render(history, options.estimate)
+    listing.render(history, options.estimate, options.thousands)
   } else {
     chart.render(options.title, history, supplied, options.worst, options.years)
   }

@@ -476,3 +476,53 @@ test "the chart covers the period, and has its years" with scenarios {
     ]
   })
 }
+
+const uneven_rows = """
+  2018-03-31,1000200.40,,
+  2018-09-30,700100.10,,50100.20
+  2019-03-31,800300.00,30200.00,69900.00
+  2020-03-31,899800.00,19900.00,120100.00
+  2020-09-30,760100.00,,49800.00
+  """
+
+test "the episodes are listed in thousands" with scenarios {
+  with_tool(() => {
+    write_ledger(uneven_rows)
+    expect_episodes("--thousands", [
+      "1,2018-03-31,2018-09-30,2020-03-31,731,25.00,-250,0,50,-300",
+      "2,2020-03-31,2020-09-30,,,9.99,-90,0,50,-140",
+    ])
+    expect run_command("fund.csv --list --thousands -o list.csv") == CommandResult {}
+    expect read_file("list.csv") == run_command("fund.csv --list --thousands").stdout
+  })
+}
+
+test "thousands have no separators or -0, and the smallest episode is kept" with scenarios {
+  with_tool(() => {
+    write_ledger(
+      "2020-01-31,4200000200.00,,\n2020-02-29,4200000100.00,,\n2020-03-31,4200000200.00,,\n"
+        + "2020-04-30,2932000100.00,10000100.00,18000100.00\n"
+    )
+    expect_episodes("--thousands", [
+      "1,2020-03-31,2020-04-30,,,30.00,-1260000,10000,18000,-1268000",
+      "2,2020-01-31,2020-02-29,2020-03-31,60,0.00,0,0,0,0",
+    ])
+  })
+}
+
+test "a fall in thousands is fully accounted for" with scenarios {
+  with_tool(() => {
+    write_ledger("2020-01-31,100000,,\n2020-02-29,69300,,20300\n")
+    expect_episodes("--thousands", ["1,2020-01-31,2020-02-29,,,10.40,-11,0,20,-31"])
+  })
+}
+
+test "--thousands is refused without --list" with scenarios {
+  with_tool(() => {
+    write_ledger(uneven_rows)
+    result = run_command("fund.csv --thousands{each("", " --years 03-31", " -o chart.svg")}")
+    expect result.exit_code == 2 and result.stdout == "" and result.stderr.contains("needs --list")
+    expect read_file("chart.svg") is none
+    expect run_command("--help").stdout.contains("--thousands")
+  })
+}

@@ -1,0 +1,83 @@
+test nearest {
+  0                      => 0
+  499.99                 => 0
+  500                    => 1
+  2499.99                => 2
+  2500                   => 3
+  -499.99                => 0
+  -2500                  => -3
+  -89_900                => -90
+  10_000_000_000_000_000 => 10_000_000_000_000
+}
+
+fn bridge_of(investments: Money, contributions: Money, payouts: Money) -> Bridge {
+  Bridge { investments, contributions, payouts, change: investments + contributions - payouts }
+}
+
+fn in_words(amounts: Bridge) -> Text {
+  amounts.amounts().map(amount => "{nearest(amount)}").join(" ")
+}
+
+fn fall_shown(investments: Money, contributions: Money, payouts: Money) -> Text {
+  in_words(round_fall(bridge_of(investments, contributions, payouts)))
+}
+
+test fall_shown {
+  -89_900, 30_200, 50_100 => "-90 30 50 -110"
+  -100, 0, 0              => "0 0 0 0"
+  -2500, 0, 0             => "-3 0 0 -3"
+
+  // The amount that's nearest to a half gives way.
+  -10_400, 0, 20_300      => "-11 0 20 -31"
+  -10_300, 0, 20_400      => "-10 0 21 -31"
+  -10_700, 5400, 20_800   => "-11 6 21 -26"
+
+  // On a tie, it's the first.
+  -10_400, 0, 20_400      => "-11 0 20 -31"
+  -10_000, 1500, 400      => "-10 1 0 -9"
+  -10_700, 5400, 20_600   => "-11 6 21 -26"
+}
+
+// Hundreds, so that halves and whole thousands are common.
+type Gain = Int where -30 <= it <= 30
+type Payment = Int where 0 <= it <= 30
+
+data Flows { investments: Gain, contributions: Payment, payouts: Payment }
+
+fn Flows.bridge(self) -> Bridge {
+  bridge_of(Money(@investments * 100), Money(@contributions * 100), Money(@payouts * 100))
+}
+
+// The whole thousands on either side, or just the one if the amount is whole.
+fn neighbors(amount: Money) -> List<Money> {
+  below = Money(amount.to_int(:floor).floor_div(1000) * 1000)
+  if below == amount { [below] } else { [below, below + 1000] }
+}
+
+// Tries every way to round the causes, and keeps those that come to this change.
+fn roundings(exact: Bridge, change: Money) -> List<Bridge> {
+  var found = List<Bridge>()
+  for investments in neighbors(exact.investments) {
+    for contributions in neighbors(exact.contributions) {
+      for payouts in neighbors(exact.payouts) {
+        found.push(bridge_of(investments, contributions, payouts))
+      }
+    }
+  }
+
+  found.filter(way => way.change == change)
+}
+
+fn distance(shown: Bridge, exact: Bridge) -> Money {
+  (shown.investments - exact.investments).abs()
+    + (shown.contributions - exact.contributions).abs()
+    + (shown.payouts - exact.payouts).abs()
+}
+
+test "a fall adds up, and no other rounding that does is nearer" (flows: Flows) {
+  exact = flows.bridge()
+  shown = round_fall(exact)
+  ways = roundings(exact, Money(nearest(exact.change) * 1000))
+  expect ways.has(shown)
+  expect ways.all(way => distance(shown, exact) <= distance(way, exact))
+}
