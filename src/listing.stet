@@ -29,11 +29,11 @@ data YearLine {
   year: Text,
   from: Date,
   to: Date,
-  opening_value: Money,
-  investments: Money,
-  contributions: Money,
-  payouts: Money,
-  closing_value: Money,
+  opening_value: Text,
+  investments: Text,
+  contributions: Text,
+  payouts: Text,
+  closing_value: Text,
   return_percent: Text,
   benchmark_percent: Text?,
   depth_percent: Text,
@@ -73,18 +73,21 @@ pub fn render_years(
   benchmark: Benchmark?,
   year_end: YearEnd,
   may_estimate: Bool,
+  in_thousands: Bool,
 ) -> Text {
   var writer = start(csv.column_names<YearLine>(), may_estimate)
-  for row in years.divide(history, year_end).rows() {
+  exact = years.divide(history, year_end)
+  shown = if in_thousands { thousands.round_years(history, exact) } else { exact }
+  for row in shown.rows() {
     line = YearLine {
       year: row.year.map(year => "{year}") else "total",
       from: history.date(row.from),
       to: history.date(row.to),
-      opening_value: history.value(row.from),
-      investments: row.amounts.investments,
-      contributions: row.amounts.contributions,
-      payouts: row.amounts.payouts,
-      closing_value: history.value(row.to),
+      opening_value: money(history.value(row.from), in_thousands),
+      investments: money(row.amounts.investments, in_thousands),
+      contributions: money(row.amounts.contributions, in_thousands),
+      payouts: money(row.amounts.payouts, in_thousands),
+      closing_value: money(history.value(row.to), in_thousands),
       return_percent: wording.percent(row.growth, 2),
       benchmark_percent: row.benchmark_growth(history, benchmark)
         .map(growth => wording.percent(growth, 2)),

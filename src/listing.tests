@@ -42,7 +42,7 @@ fn expect_years_listed(model: Market, month: Int, day: Int) {
       + "{percent_change(top, price).trim_prefix("-")},{percent_change(price, top)}"
   })
 
-  listed = render_years(model.history(), none, YearEnd { month, day }, false)
+  listed = render_years(model.history(), none, YearEnd { month, day }, false, false)
   expect listed.lines()[1..].join("\n") == expected.join("\n")
 }
 
@@ -64,4 +64,28 @@ test "a valuation on the year's last day is in that year" {
   model = market.sample()
   end = model.date(each(0..=model.last()))
   expect_years_listed(model, end.month, end.day)
+}
+
+// Leaves out the columns from `from` up to `to`.
+fn without_money(list: Str, from: Int, to: Int) -> List<Text> {
+  list.lines().map(line => {
+    cells = line.split(',').list()
+    "{cells[..from].join(",")},{cells[to..].join(",")}"
+  })
+}
+
+test "thousands change nothing but the money" (
+  first: Close,
+  second: Close,
+  rest: Closes,
+  may_estimate: Bool,
+) {
+  end = YearEnd { month: 3, day: 31 }
+  for model in Market(first, second, rest).periods() {
+    history = model.history()
+    expect without_money(render(history, may_estimate, true), 6, 10)
+      == without_money(render(history, may_estimate, false), 6, 10)
+    expect without_money(render_years(history, none, end, may_estimate, true), 3, 8)
+      == without_money(render_years(history, none, end, may_estimate, false), 3, 8)
+  }
 }

@@ -86,7 +86,7 @@ fn run(options: Options) {
   }
 
   output = if options.list and options.years is some(year_end) {
-    listing.render_years(history, supplied, year_end, options.estimate)
+    listing.render_years(history, supplied, year_end, options.estimate, options.thousands)
   } else if options.list {
     listing.render(history, options.estimate, options.thousands)
   } else {

@@ -526,3 +526,50 @@ test "--thousands is refused without --list" with scenarios {
     expect run_command("--help").stdout.contains("--thousands")
   })
 }
+
+test "the years are listed in thousands" with scenarios {
+  with_tool(() => {
+    write_ledger(uneven_rows)
+    expect_years("--years 03-31 --thousands", [
+      "2019,2018-03-31,2019-03-31,1000,-110,30,120,800,-10.01,,10.01,11.12",
+      "2020,2019-03-31,2020-03-31,800,200,20,120,900,24.95,,0.00,0.00",
+      "2021,2020-03-31,2020-09-30,900,-90,0,50,760,-9.99,,9.99,11.10",
+      "total,2018-03-31,2020-09-30,1000,0,50,290,760,1.21,,9.99,11.10",
+    ])
+
+    write_file("index.csv", "date,level\n2019-03-31,100\n2020-03-31,120\n")
+    expect_years("-b index.csv --from 2019-03-31 --to 2020-03-31 --years 03-31 --thousands", [
+      "2020,2019-03-31,2020-03-31,800,200,20,120,900,24.95,20.00,0.00,0.00",
+      "total,2019-03-31,2020-03-31,800,200,20,120,900,24.95,20.00,0.00,0.00",
+    ])
+  })
+}
+
+test "a value's half thousand goes up" with scenarios {
+  with_tool(() => {
+    write_ledger("2019-12-31,2500.00,,\n2020-06-25,,,1000.00\n2020-12-31,1500.00,,\n")
+    expect_years("--estimate --years 12-31 --thousands", [
+      "2020,2019-12-31,2020-12-31,3,0,0,1,2,0.00,,0.00,0.00,yes",
+      "total,2019-12-31,2020-12-31,3,0,0,1,2,0.00,,0.00,0.00,yes",
+    ])
+  })
+}
+
+test "rounding doesn't turn payments into a gain or a loss" with scenarios {
+  with_tool(() => {
+    write_ledger("2019-12-31,100600,,\n2020-12-31,90400,,10200\n2021-12-31,95600,5200,\n")
+    expect_years("--years 12-31 --thousands", [
+      "2020,2019-12-31,2020-12-31,101,0,0,11,90,0.00,,0.00,0.00",
+      "2021,2020-12-31,2021-12-31,90,0,6,0,96,0.00,,0.00,0.00",
+      "total,2019-12-31,2021-12-31,101,0,6,11,96,0.00,,0.00,0.00",
+    ])
+  })
+}
+
+test "--years alone still refuses a payment after the last valuation" with scenarios {
+  with_tool(() => {
+    write_ledger("2019-03-31,1000000,,\n2020-03-31,900000,,50000\n2020-04-25,,,4000\n")
+    expect run_command("fund.csv --years 03-31 --list{each("", " --thousands")}")
+      == failure(1, "fund.csv, line 4: money moved on 2020-04-25, after the last valuation")
+  })
+}

@@ -1,7 +1,9 @@
 // Rounds the lists' amounts to whole thousands, so that they still add up. Taking each one to its
 // nearest thousand wouldn't do that, so some have to go to the thousand on their other side.
 import ./fund { Bridge }
+import ./history { History }
 import ./ledger { Money }
+import ./years { Row, Table }
 
 const thousand = 100_000  // In cents.
 
@@ -61,3 +63,31 @@ fn Split.bridge(self) -> Bridge {
 
 // The change in value goes to its nearest thousand, and its causes account for it.
 pub fn round_fall(exact: Bridge) -> Bridge { Split(exact, nearest(exact.change)).bridge() }
+
+// Each year's amounts account for the change between its two values, once those have gone to their
+// nearest thousands. The total is the sum of the years.
+pub fn round_years(history: History, exact: Table) -> Table {
+  splits = exact.years.map(row => {
+    Split(row.amounts, nearest(history.value(row.to)) - nearest(history.value(row.from)))
+  })
+
+  Table {
+    years: List.filled_by(splits.size, at => Row {
+      ..exact.years[at],
+      amounts: splits[at].bridge(),
+    }),
+    total: Row { ..exact.total, amounts: total(splits).bridge() },
+  }
+}
+
+fn total(splits: [Split]) -> Split {
+  var sum = Split { exact: [0; 3], shown: [0; 3] }
+  for split in splits {
+    for cause in 0..3 {
+      sum.exact[cause] += split.exact[cause]
+      sum.shown[cause] += split.shown[cause]
+    }
+  }
+
+  sum
+}

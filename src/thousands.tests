@@ -81,3 +81,49 @@ test "a fall adds up, and no other rounding that does is nearer" (flows: Flows) 
   expect ways.has(shown)
   expect ways.all(way => distance(shown, exact) <= distance(way, exact))
 }
+
+type Years = List<Flows> where it.size <= 4
+
+// A fund that's valued once a year. It opens with `odd` hundreds over a round sum that it can't
+// lose.
+fn yearly_history(odd: Int, flows: [Flows]) -> History {
+  var value = Money(100_000 + odd * 100)
+  var text = "date,value,contribution,payout\n2000-12-31,{value},,\n"
+  for at, year in flows {
+    amounts = year.bridge()
+    value += amounts.change
+    text.add("{2001 + at}-12-31,{value},{amounts.contributions},{amounts.payouts}\n")
+  }
+
+  History(fund.from_days(ledger.read(text)))
+}
+
+fn calendar_years(history: History) -> Table {
+  years.divide(history, years.YearEnd { month: 12, day: 31 })
+}
+
+// Every way to round a year between its two rounded values.
+fn year_roundings(history: History, row: Row) -> List<Bridge> {
+  change = nearest(history.value(row.to)) - nearest(history.value(row.from))
+  roundings(row.amounts, Money(change * 1000))
+}
+
+fn sum_of(amounts: [Bridge]) -> Bridge {
+  bridge_of(
+    amounts.sum(each => each.investments),
+    amounts.sum(each => each.contributions),
+    amounts.sum(each => each.payouts),
+  )
+}
+
+test "the years add up, across and down" (odd: Payment, first: Flows, rest: Years) {
+  history = yearly_history(odd, [first] + rest)
+  exact = calendar_years(history)
+  shown = round_years(history, exact)
+  expect shown.years.size == exact.years.size
+  for at, row in shown.years {
+    expect year_roundings(history, exact.years[at]).has(row.amounts)
+  }
+
+  expect shown.total.amounts == sum_of(shown.years.map(row => row.amounts))
+}
