@@ -17,6 +17,8 @@ pub fn nearest(amount: Money) -> Int {
 // Payouts are negative here, so that the change is their plain sum.
 type Cause = Int where 0 <= it < 3
 
+const investing: Cause = 0
+
 // `exact` counts in cents, and `shown` in thousands.
 data Split { exact: [Int; 3], shown: [Int; 3] }
 
@@ -65,11 +67,14 @@ fn Split.bridge(self) -> Bridge {
 pub fn round_fall(exact: Bridge) -> Bridge { Split(exact, nearest(exact.change)).bridge() }
 
 // Each year's amounts account for the change between its two values, once those have gone to their
-// nearest thousands. The total is the sum of the years.
+// nearest thousands. The total is the sum of the years, and each of its amounts is within a
+// thousand of the exact one if any rounding of the years allows that.
 pub fn round_years(history: History, exact: Table) -> Table {
-  splits = exact.years.map(row => {
+  var splits = exact.years.map(row => {
     Split(row.amounts, nearest(history.value(row.to)) - nearest(history.value(row.from)))
   })
+
+  while improve_total(edit splits) {}
 
   Table {
     years: List.filled_by(splits.size, at => Row {
@@ -90,4 +95,73 @@ fn total(splits: [Split]) -> Split {
   }
 
   sum
+}
+
+// Rounds one cause down instead of up, and another up instead of down, so their sum is the same.
+data Trade { down: Cause, up: Cause }
+
+const trades: List<Trade> = [
+  Trade { down: 0, up: 1 },
+  Trade { down: 0, up: 2 },
+  Trade { down: 1, up: 0 },
+  Trade { down: 1, up: 2 },
+  Trade { down: 2, up: 0 },
+  Trade { down: 2, up: 1 },
+]
+
+// The wider this is, the nearer to their exact amounts the trade leaves the two causes.
+fn Split.gap(self, trade: Trade) -> Int { @excess(trade.down) - @excess(trade.up) }
+
+fn Split.allows(self, trade: Trade) -> Bool { @excess(trade.down) > 0 and @excess(trade.up) < 0 }
+
+// One of the two is out by a thousand or more, and the other has room to take that up. Investments
+// needn't wait for room, since an error there would be a gain or a loss that never happened.
+fn Split.needs(self, trade: Trade) -> Bool {
+  is_over = @excess(trade.down) >= thousand
+  is_under = @excess(trade.up) <= -thousand
+  (is_over and (@excess(trade.up) < 0 or trade.down == investing))
+    or (is_under and (@excess(trade.down) > 0 or trade.up == investing))
+}
+
+fn Split.apply(edit self, trade: Trade) {
+  @shown[trade.down] -= 1
+  @shown[trade.up] += 1
+}
+
+// The years' errors can pile up in the total. This makes one trade that the total needs, and
+// returns false if there's none to make. They run out, since each brings the investments nearer, or
+// else brings a payment nearer without putting anything out by a thousand.
+fn improve_total(edit splits: List<Split>) -> Bool {
+  sum = total(splits)
+  for trade in trades.filter(each => sum.needs(each)).sorted_by(each => -sum.gap(each)) {
+    if best_year(splits, trade) is some(at) {
+      splits[at].apply(trade)
+      return true
+    }
+
+    // Two years may be able to do it between them, by way of the third cause.
+    third = 3 - trade.down - trade.up
+    first = Trade { down: trade.down, up: third }
+    second = Trade { down: third, up: trade.up }
+    if best_year(splits, first) is some(one) and best_year(splits, second) is some(other) {
+      splits[one].apply(first)
+      splits[other].apply(second)
+      return true
+    }
+  }
+
+  false
+}
+
+// The year that the trade leaves nearest to its exact amounts. The earliest wins a tie.
+fn best_year(splits: [Split], trade: Trade) -> Size? {
+  var best: Size? = none, widest = 0
+  for at, split in splits {
+    if split.allows(trade) and split.gap(trade) > widest {
+      best = at
+      widest = split.gap(trade)
+    }
+  }
+
+  best
 }

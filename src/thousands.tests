@@ -127,3 +127,85 @@ test "the years add up, across and down" (odd: Payment, first: Flows, rest: Year
 
   expect shown.total.amounts == sum_of(shown.years.map(row => row.amounts))
 }
+
+fn is_near(shown: Bridge, exact: Bridge) -> Bool {
+  neighbors(exact.investments).has(shown.investments)
+    and neighbors(exact.contributions).has(shown.contributions)
+    and neighbors(exact.payouts).has(shown.payouts)
+}
+
+// Every total that some rounding of the years gives.
+fn possible_totals(history: History, exact: Table) -> List<Bridge> {
+  var totals: List<Bridge> = [sum_of([])]
+  for row in exact.years {
+    var next = List<Bridge>()
+    for way in year_roundings(history, row) {
+      for before in totals { next.push_unique(sum_of([before, way])) }
+    }
+
+    totals = next
+  }
+
+  totals
+}
+
+type Repeats = Int where 1 <= it <= 4
+
+// The years repeat, so that their errors pile up.
+test "the total, or failing that its investments, is within a thousand whenever it can be" (
+  odd: Payment,
+  first: Flows,
+  rest: Years,
+  repeats: Repeats,
+) {
+  history = yearly_history(odd, List.filled(repeats, [first] + rest).flat_map(each => each))
+  exact = calendar_years(history)
+  shown = round_years(history, exact)
+  totals = possible_totals(history, exact)
+  expect totals.has(shown.total.amounts)
+  expect is_near(shown.total.amounts, exact.total.amounts)
+    == totals.any(way => is_near(way, exact.total.amounts))
+
+  gains = neighbors(exact.total.amounts.investments)
+  expect gains.has(shown.total.amounts.investments) == totals.any(way => gains.has(way.investments))
+}
+
+// Each year is its investments, contributions and payouts, in hundreds.
+fn years_shown(odd: Int, hundreds: [(Gain, Payment, Payment)]) -> Text {
+  flows = hundreds.map(((investments, contributions, payouts)) => {
+    Flows { investments, contributions, payouts }
+  })
+
+  history = yearly_history(odd, flows)
+  round_years(history, calendar_years(history)).rows().map(row => in_words(row.amounts)).join(", ")
+}
+
+test "years keep their nearest thousands while the total is within one" {
+  expect years_shown(0, [(0, 4, 4), (0, 4, 4)]) == "0 0 0 0, 0 0 0 0, 0 0 0 0"
+}
+
+test "the year that's nearest to a half gives way to the total" {
+  expect years_shown(0, [(0, 3, 3), (0, 4, 4), (0, 3, 3)]) == "0 0 0 0, 0 1 1 0, 0 0 0 0, 0 1 1 0"
+}
+
+test "two years make a trade that neither could make alone" {
+  expect years_shown(0, [(-4, 4, 0), (-4, 4, 0), (-4, 4, 0), (4, 0, 4), (4, 0, 4), (4, 0, 4)])
+    == "-1 1 0 0, 0 0 0 0, 0 0 0 0, 1 0 1 0, 0 0 0 0, 0 0 0 0, 0 1 1 0"
+}
+
+test "the total strays if that's the only way to add up without making up a gain" {
+  expect years_shown(4, [(0, 2, 0), (0, 0, 2), (0, 2, 0), (0, 0, 2)])
+    == "0 1 0 1, 0 0 1 -1, 0 1 0 1, 0 0 1 -1, 0 2 2 0"
+}
+
+test "a total that has to stray doesn't pass its error on to the investments" {
+  crossings: List<(Gain, Payment, Payment)> = [
+    (0, 2, 0),
+    (0, 0, 2),
+    (0, 2, 0),
+    (0, 0, 2),
+    (0, 2, 0),
+    (0, 0, 2),
+  ]
+  expect years_shown(4, crossings + [(4, 6, 0), (-4, 4, 0)]).ends_with(", 0 4 3 1")
+}
