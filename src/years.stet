@@ -49,7 +49,7 @@ pub data Table { years: List<Row>, total: Row }
 pub fn Table.rows(self) -> List<Row> { @years + [@total] }
 
 // The row's figures are those between its own two valuations.
-spec fn is_measured(history: History, row: Row) -> Bool {
+pub spec fn is_measured(history: History, row: Row) -> Bool {
   valuations = history.fund.valuations
   row.from <= row.to < valuations.size
     and row.amounts == fund.bridge(valuations[row.from], valuations[row.to])
@@ -67,14 +67,14 @@ spec fn is_year(valuations: [Valuation], year_end: YearEnd, row: Row) -> Bool {
 }
 
 // They run from one valuation to another, and each opens where the one before closed.
-spec fn run_between(years: [Row], from: Int, to: Int) -> Bool {
+pub spec fn run_between(years: [Row], from: Int, to: Int) -> Bool {
   if years.is_empty() { return from == to }
   years[0].from == from
     and years[years.size - 1].to == to
     and every at in 1..years.size { years[at].from == years[at - 1].to }
 }
 
-spec fn add_up_to(years: [Row], total: Bridge) -> Bool {
+pub spec fn add_up_to(years: [Row], total: Bridge) -> Bool {
   years.sum(row => row.amounts.investments.units) == total.investments.units
     and years.sum(row => row.amounts.contributions.units) == total.contributions.units
     and years.sum(row => row.amounts.payouts.units) == total.payouts.units
