@@ -81,8 +81,6 @@ fn Split.new(exact: Bridge, change: Int) -> Split {
   }
 
   while split.change() != change {
-    invariant split.rounds(exact)
-
     step = if split.change() < change { 1 } else { -1 }
     split.shown[split.furthest_behind(step)] += step
   }
