@@ -3,9 +3,10 @@
 ## Open questions
 - **With `--thousands`, may the total be out by a thousand or more, where nothing else adds up?**
   Rules 1, 11 and 12 can force that. Say a fund worth 10,400 takes in 200 one year and pays out 200
-  the next, five times over. Its value reads 10, 11, 10 and so on, so each payment has to read 1, and
-  their totals read 5 though they're 1,000. The rules are kept. The other ways are a table that
-  doesn't add up, or gains and losses that never happened.
+  the next, five times over. Its value reads 10, 11, 10 and so on, so each payment has to read 1,
+  and their totals read 5 though they're 1,000. The rules are kept. The other ways are a table that
+  doesn't add up, or years with gains and losses that never happened. The total's investments can be
+  forced out in the same way, even past zero, but only if no rounding of the years avoids it.
 
 ## Rules that must always hold
 1. Money paid in or out never creates a loss or a recovery by itself.
@@ -70,7 +71,9 @@
   away from zero. A year's is the difference between its two rounded values, so the two lists can
   differ by 1 over the same dates.
 - Investments, contributions and payouts go to their nearest thousands if the row then adds up.
-  Otherwise those nearest to a half go the other way: on a tie, investments first, then contributions.
+  Otherwise those nearest to a half go the other way: on a tie, investments first, then
+  contributions.
 - A year's amounts also go the other way, in pairs, if the total would be out by a thousand or more.
-  So a year can read differently in another period's list.
+  The year that this leaves nearest is chosen, and the earliest on a tie. So a year can read
+  differently in another period's list.
 - `--out` never overwrites an input.
