@@ -48,3 +48,57 @@ benchmark's are `date,level`.
 8. **Is looking three days ahead enough at Easter?** A fund that holds its benchmark and peaks on
    27 March 1997 shows −20.0% beside the benchmark's −12.0%, as README.md warns. The levels were
    100, 110, 88, 110 at the month ends from February to May. The key does name February's level.
+
+## 8 January 2027, second review, at ce8fe0c
+**One small bug,** in the last digit of a percentage. The cases above still stand.
+
+### What I tried
+- 7,500 random charts against a separate model in exact fractions, with periods, 1 to 6 labels,
+  and daily to yearly values and benchmarks. The labels, the second panel's key and the table of
+  falls agreed, and no line or area left the page.
+- 3,000 shuffled ledgers with one of eight mistakes, among blank lines, CRLF and notes of several
+  lines. Each refusal named the right line.
+- 4,000 funds that hold their benchmark, which found the bug. Their recovery times all matched.
+- `--out` leading to an input by a link, a hard link or a standard stream, the years 0000 and 9999,
+  a ledger pasted twice, and a century of daily payments with `--estimate` (under 1 s).
+- Two charts with six labels in a browser, one of them daily and with a long title.
+
+### Bug
+**A fund that holds its benchmark exactly can show a different depth or return from it.** Run
+`tmp/main fund.csv -b index.csv` on these:
+
+    date,value,contribution,payout        date,level
+    2020-01-31,1000000,,                  2020-01-31,100.00
+    2020-02-28,968500,,                   2020-02-29,96.85
+    2020-03-31,1000000,,                  2020-03-31,100.00
+
+- **Right answer:** one depth for both, since both fell exactly 3.15%. NOTES.md lets an exact half
+  go either way, but its rule 8 says that these two always show the same depths.
+- **What it did:** the key says "Fund: −3.1%" beside "Benchmark: −3.2%". With 931500 and 93.15 the
+  fund looks the worse, at −6.9% beside −6.8%.
+- **The years do it too.** Take the values 1000000 and 1023500 on 2019-12-31 and 2020-12-31, and
+  the levels 100.00 and 102.35. With `--years 12-31` the chart gives a return of 2.4% beside a
+  benchmark of 2.3%. Write the same levels as 10000 and 10235, and both read 2.4%. With 2000000 and
+  2046900, and 200.00 and 204.69, `--list` gives `2.35,2.34`.
+
+It showed in 79 of the 4,000 funds, whose index started at 100.00 and had two decimals. Each time,
+the depth was exactly halfway between two figures.
+
+### For the owner
+These go on from the list above, and README.md or NOTES.md allows each of them.
+
+9. **Should a large payment on a valuation's own date get a warning?** The rows `2020-01-31,1000,,`
+   `2020-02-29,100495,100000,` `2020-03-31,110000,,` give an unfinished episode 50.50% deep, and with
+   `--estimate` it's marked `no`. That's right if the 100,000 came at the close. If it came earlier,
+   even that morning, and then everything fell 0.5%, the true depth is 0.50% and it recovered in
+   March. A ledger that puts each month's payments on the month's last row has the same fault on a
+   smaller scale, and escapes the limit of a quarter.
+10. **Should a benchmark that rises and then crashes say "no fall"?** At the month ends from December
+    2019 to March 2020, the fund is worth 1000, 990, 750, 1000 and the levels are 100, 130, 100, 125.
+    The chart says "Fund: −25.0%" beside "Benchmark: no fall up to 31 Mar 2020", though the
+    benchmark lost 23% in February. It only never fell below its starting level.
+11. **Should ditto marks in an ignored column be able to hide a row?** With a fifth column for
+    notes, take `2020-01-31,1000,,,audited` `2020-02-29,900,,100,"` `2020-03-31,800,,100,"`
+    `2020-04-30,700,,100,`. That's valid CSV in which March's row is part of February's note, so its
+    pensions are listed as an investment loss of 11.11%, with no message. Without the marks there's
+    no episode. A spreadsheet would escape them, so it takes a file edited by hand.
