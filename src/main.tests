@@ -122,11 +122,15 @@ const tracker_rows = """
 
 const levels_from_march = "2020-03-31,80\n2020-04-30,95\n2020-05-31,100\n2020-06-30,101\n"
 
-fn chart_of_tracker(early_levels: Str) -> Text {
-  write_ledger(tracker_rows)
-  write_file("index.csv", "date,level\n{early_levels}{levels_from_march}")
+fn chart_beside(rows: Str, levels: Str) -> Text {
+  write_ledger(rows)
+  write_file("index.csv", "date,level\n{levels}")
   expect run_command("fund.csv --benchmark index.csv -o chart.svg") == CommandResult {}
   read_file("chart.svg") else panic("it was saved")
+}
+
+fn chart_of_tracker(early_levels: Str) -> Text {
+  chart_beside(tracker_rows, "{early_levels}{levels_from_march}")
 }
 
 fn recovery_lines(page: Str) -> List<Mark> {
@@ -151,6 +155,25 @@ test "an episode has no benchmark line if the level at its peak is too old" with
     page = chart_of_tracker("2020-01-23,90\n")
     expect page.contains(">Benchmark: no data for these dates<")
     expect not picture.only(recovery_lines(page)).is_dashed
+  })
+}
+
+// What the second panel's key says of the fund and the benchmark, in the episode of this rank.
+fn key_for(page: Str, rank: Int) -> List<Text> {
+  panel = picture.panel(page, "The recoveries, lined up from their peaks")
+  panel.row(panel.text("#{rank} from"))[1..].map(entry => entry.words)
+}
+
+test "the benchmark isn't charged with a crash after the fund's recovery" with scenarios {
+  with_tool(() => {
+    page = chart_beside(
+      "2019-12-31,1000,,\n2020-01-31,950,,\n2020-02-29,1000,,\n2020-03-31,600,,\n2020-04-30,1000,,\n",
+      "2019-12-31,100\n2020-01-31,95\n2020-02-29,99.9\n2020-03-31,60\n2020-04-30,100\n",
+    )
+
+    expect key_for(page, 2)
+      == ["Fund: −5.0%, recovered in 2 months", "Benchmark: −5.0%, not recovered by 29 Feb 2020"]
+    expect key_for(page, 1)[1] == "Benchmark: −39.9%, recovered in 2 months"
   })
 }
 
