@@ -93,6 +93,20 @@ test "a bad benchmark is refused" {
 type Level = Int where 1 <= it <= 6
 type Levels = List<Level> where it.size <= 28
 
+test "its depth is the worst within the episode, whatever comes before or after" (
+  before: Level,
+  during: [Level; 4],
+  after: [Level; 3],
+) {
+  var levels: List<Level> = [before]
+  levels.extend(during)
+  levels.extend(after)
+  found = compare(levels.map(level => Int(level))) else panic("it's quoted every day")
+  lowest = during.min() else panic("there are four")
+  expect found.track.depth == F64(during[0] - lowest) / F64(during[0])
+  expect found.track.samples.all(sample => sample.depth <= found.track.depth)
+}
+
 fn expect_same_tracks(holder: Fund, levels_text: Str) {
   history = History(holder)
   benchmark = read(levels_text, history.fund.valuations)

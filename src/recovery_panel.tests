@@ -50,6 +50,12 @@ fn benchmark_line(model: Market, episode: Episode) -> Line {
     if at > model.end(episode) and readings[readings.size - 1].depth == 0.0 { break }
     level: Int = model.closes[at].level else panic("it's quoted")
     depth = F64(max(base - level, 0)) / F64(base)
+    if at > model.end(episode) and depth > deepest {
+      until = quotes.filter(quote => quote <= model.end(episode)).last() else panic("there's one")
+      readings.retain(reading => reading.time <= F64(model.days(episode.peak, until)))
+      break
+    }
+
     readings.push(Reading { time: F64(model.days(episode.peak, at)), depth })
     until = at
     if depth > deepest {
@@ -172,4 +178,8 @@ test "it shows them in days, months or years" {
 
 test "a benchmark that recovers long after the fund is followed to the end" {
   expect_drawn(sample_beside([6, 3, 3, 3, 3, 3, 3, 3, 3, 3, 3, 6]), 6)
+}
+
+test "one that goes deeper first stops at the level that the fund's recovery uses" {
+  expect_drawn(sample_beside([6, 3, each(0, 4), 5, each(2, 3), 6]), 6)
 }
