@@ -1,6 +1,10 @@
 # Notes
 
 ## Open questions
+- **Is the level that the fund's recovery uses part of the episode, even if it's dated just after?**
+  A recovery on Friday 28 February can use a monthly level dated the 29th. That level is taken to be
+  the recovery's own, as rule 8 needs, so it counts towards the benchmark's depth under rule 14. As
+  for any valuation, it isn't used if the fund is valued again by its date.
 - **With `--thousands`, may the total be out by a thousand or more, where nothing else adds up?**
   Rules 1, 11 and 12 can force that. Say a fund worth 10,400 takes in 200 one year and pays out 200
   the next, five times over. Its value reads 10, 11, 10 and so on, so each payment has to read 1,
@@ -30,6 +34,7 @@
 12. The years' amounts add up to the total's, and before rounding their returns chain to the total's.
 13. `--thousands` adds and drops no row, and changes no rank, date, count of days or percentage.
     Rules 1, 5, 11 and 12 hold of the thousands as they're listed.
+14. Nothing after the fund's recovery changes the benchmark's depth for that episode.
 
 ## Other rules
 - An amount is from 0 to 10^16, with at most two decimals, and so are the totals paid in and out.
@@ -51,13 +56,15 @@
   ends one episode can be the peak of the next.
 - The worst episode is the deepest. The earlier wins a tie, both between episodes and between lows.
   Only an exact tie counts, even if two depths are shown alike.
-- The benchmark is shown over the same stretch of the calendar as the fund's episode, and not at its
-  own worst falls.
+- The benchmark's depth comes only from the fund's episode, from its peak to its recovery, or else
+  the close. It's measured from the level at the fund's peak, and not from its own.
 - If the benchmark's level for a peak has another date, earlier or later, the chart names it. Its
   times still run from the fund's peak, to the first valuation that uses each level.
-- The benchmark's recovery is its first return to its starting level after its deepest fall, which
-  may come after the fund's. Above that level it's drawn on the waterline, and if it never fell it
-  has no line. An episode that it doesn't cover says "no data".
+- The benchmark's recovery is its first return to its starting level after it first reached that
+  depth, and may come after the fund's. But if it goes strictly deeper before recovering, its line
+  stops at the fund's recovery, and the key says "not recovered by" the date of the level used there.
+- Above its starting level the benchmark is drawn on the waterline, and if it never fell it has no
+  line. An episode that it doesn't cover says "no data".
 - A benchmark is refused unless the fund's valuations, up to the close, use at least two of its rows.
 - A period with no episodes gets the first panel alone, and the table of years if it's asked for.
 - An episode whose low came before the opening has no dot in the first panel.

@@ -116,22 +116,20 @@ fn scaled_up(level: F64) -> Integer {
   digits.shl(exponent + 1100)
 }
 
-// Measures the benchmark against where it stood at `start`, through its deepest fall to the first
-// quote that's level again. A fall that's still going at `end` is followed past it. Returns none
-// if the benchmark has no quote for `start`, or one that's too old, or no newer one by `end`.
+// Measures the benchmark against where it stood at `start`. Its depth is its deepest fall by `end`,
+// though its line may go on past that. Returns none if the benchmark has no quote for `start`, or
+// one that's too old, or no newer one by `end`.
 pub fn Benchmark.compare(self, start: Date, end: Date) -> Comparison? {
   first = try @latest(start)
-  var last = try @latest(end)
-  if last == first { return none }
+  closing = try @latest(end)
+  if closing == first { return none }
   seen = @sightings
   if time.days_between(seen[first].quoted_on, start) > max_days_before_peak { return none }
   base = seen[first].level
-  while seen[last].level < base and last + 1 < seen.size { last += 1 }
-
-  low = first + (seen[first..=last].find_min_by(each => each.level) else panic("it has two"))
+  low = first + (seen[first..=closing].find_min_by(each => each.level) else panic("it has two"))
+  last = @line_end(first, low, closing)
   var days_to_recover: Int? = none
-  if low > first and seen[low..=last].find_where(each => each.level >= base) is some(steps) {
-    last = low + steps
+  if low > first and seen[last].level >= base {
     days_to_recover = time.days_between(start, seen[last].date)
   }
 
@@ -145,6 +143,19 @@ pub fn Benchmark.compare(self, start: Date, end: Date) -> Comparison? {
     to: seen[last].quoted_on,
     track: Track { samples, depth: seen[low].depth(base), days_to_recover },
   }
+}
+
+// A fall is followed from its low until it's level with `first` again, or the sightings run out. If
+// it goes deeper before that, the line stops at `closing`, since that fall isn't this episode's.
+fn Benchmark.line_end(self, first: Size, low: Size, closing: Size) -> Size {
+  if low == first { return closing }
+  seen = @sightings
+  for at in low + 1..seen.size {
+    if seen[at].level >= seen[first].level { return at }
+    if seen[at].level < seen[low].level { return closing }
+  }
+
+  seen.size - 1
 }
 
 // As in the first panel, anything above the starting level lies on the waterline.

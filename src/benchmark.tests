@@ -39,7 +39,19 @@ test "it's measured from the fund's peak, and not from its own" {
 
 test "it may recover before the fund, or after it" {
   expect summary([4, 4, 2, 4, 3, 3]) == "from day 2: 0 0.5 0, 2 days"
-  expect summary([4, 4, 3, 3, 3, 2, 5, 1]) == "from day 2: 0 0.25 0.25 0.25 0.5 0, 5 days"
+  expect summary([4, 4, 2, 3, 3, 2, 5, 1]) == "from day 2: 0 0.5 0.25 0.25 0.5 0, 5 days"
+}
+
+test "if it goes deeper after the fund's recovery and before its own, it stops with the fund" {
+  expect summary([4, 4, 3, 3, 3, 2, 5, 1]) == "from day 2: 0 0.25 0.25 0.25, open"
+  expect summary([4, 4, 3, 4, 3, 2, 5, 1]) == "from day 2: 0 0.25 0, 2 days"
+}
+
+test "a level that the fund's recovery looks ahead to is part of the episode" {
+  benchmark = read("date,level\n2020-01-01,4\n2020-01-21,2\n2020-01-31,1\n", valued_on([1, 20, 31]))
+  expect benchmark.compare(january(1), january(20)) is some(found)
+    and found.track.depth == 0.5
+    and found.to == january(21)
 }
 
 test "a bounce before its deepest fall isn't its recovery" {
