@@ -177,6 +177,30 @@ test "the benchmark isn't charged with a crash after the fund's recovery" with s
   })
 }
 
+test "a benchmark with no level near the fund's low has no data for that episode" with scenarios {
+  with_tool(() => {
+    page = chart_beside(
+      "2019-12-31,1000,,\n2020-03-31,700,,\n2020-06-30,850,,\n2020-12-31,1010,,\n"
+        + "2021-03-31,909,,\n2021-06-30,1010,,\n",
+      "2019-12-31,100\n2020-12-31,101\n2021-02-24,90.9\n2021-06-30,101\n",
+    )
+
+    expect key_for(page, 1)[1] == "Benchmark: no data for these dates"
+    expect key_for(page, 2)[1] == "Benchmark: −10.0%, recovered in 6 months"
+  })
+}
+
+test "a benchmark that rises and then crashes is only said to stay above its start" with scenarios {
+  with_tool(() => {
+    page = chart_beside(
+      "2019-12-31,1000,,\n2020-01-31,990,,\n2020-02-29,750,,\n2020-03-31,1000,,\n",
+      "2019-12-31,100\n2020-01-31,130\n2020-02-29,100\n2020-03-31,125\n",
+    )
+
+    expect key_for(page, 1)[1] == "Benchmark: never below its start up to 31 Mar 2020"
+  })
+}
+
 test "a return is estimated only on request, and the chart says so" with scenarios {
   with_tool(() => {
     write_file("gap.csv", "{fund_csv}\n2020-03-15,,,10")
