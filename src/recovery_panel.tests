@@ -4,6 +4,7 @@ import ./chart
 import ./episodes { Episode }
 import ./market { Close, Closes, Market }
 import ./picture { Mark, Panel, Reading, Scales, is_near, only }
+import ./samples { daily_fund, date }
 import ./worst
 
 fn levels_file(model: Market) -> Text {
@@ -41,6 +42,10 @@ fn benchmark_line(model: Market, episode: Episode) -> Line {
   quotes = quoted(model)
   start = quotes.filter(at => at <= episode.peak).last() else return no_data
   if model.days(start, episode.peak) > 35 { return no_data }
+  if not quotes.any(at => at <= episode.low and model.days(at, episode.low) <= 35) {
+    return no_data
+  }
+
   if not quotes.any(at => episode.peak < at <= model.end(episode)) { return no_data }
 
   base: Int = model.closes[start].level else panic("it's quoted")
@@ -69,7 +74,10 @@ fn benchmark_line(model: Market, episode: Episode) -> Line {
   name = "Benchmark"
     + if start == episode.peak { "" } else { " from {wording.date(model.date(start))}" }
   last_date = wording.date(model.date(until))
-  if deepest == 0.0 { return Line { words: "{name}: no fall up to {last_date}" } }
+  if deepest == 0.0 {
+    return Line { words: "{name}: never below its start up to {last_date}" }
+  }
+
   fall = "{name}: {wording.depth(deepest)}"
   recovery = recovered_at
     else return Line { readings, words: "{fall}, not recovered by {last_date}" }
@@ -182,4 +190,36 @@ test "a benchmark that recovers long after the fund is followed to the end" {
 
 test "one that goes deeper first stops at the level that the fund's recovery uses" {
   expect_drawn(sample_beside([6, 3, each(0, 4), 5, each(2, 3), 6]), 6)
+}
+
+type Age = Int where 0 <= it <= 50
+
+// The fund is valued at its peak, its low and its recovery, 60 days apart. The benchmark's levels
+// are dated this many days before each.
+fn expect_compared_if_recent(ages: [Age; 3], low_level: market.Price) {
+  var rows: List<Text> = List.filled(121, ",,")
+  for at, value in [2, 1, 2] { rows[60 * at] = "{value},," }
+  history = History(daily_fund(rows))
+  var levels = "date,level\n"
+  for at, age in ages {
+    day = date("2020-01-01").plus_days(60 * at - age) else panic("it's near 2020")
+    levels.add("{day},{if at == 1 { low_level } else { 3 }}\n")
+  }
+
+  page = chart.render("", history, benchmark.read(levels, history.fund.valuations), 1)
+  picture.expect_legible(page)
+  is_recent = ages[0] <= 35 and ages[1] <= 35
+  expect page.contains(">Benchmark: no data for these dates<") == not is_recent
+  expect page.contains(": never below its start up to ") == (is_recent and low_level >= 3)
+}
+
+test "the key speaks of the benchmark just when it has recent levels for the peak and the low" (
+  ages: [Age; 3],
+  low_level: market.Price,
+) {
+  expect_compared_if_recent(ages, low_level)
+}
+
+test "each of those may be 35 days old, and no more" {
+  expect_compared_if_recent([each(35, 36), each(35, 36), each(0, 36)], each(2, 3))
 }
