@@ -63,8 +63,9 @@
 - The benchmark's recovery is its first return to its starting level after it first reached that
   depth, and may come after the fund's. But if it goes strictly deeper before recovering, its line
   stops at the fund's recovery, and the key says "not recovered by" the date of the level used there.
-- Above its starting level the benchmark is drawn on the waterline, and if it never fell it has no
-  line. An episode that it doesn't cover says "no data".
+- Above its starting level the benchmark is drawn on the waterline. If it never went below that
+  level in the episode it has no line, and the key says "never below its start". An episode that it
+  doesn't cover says "no data".
 - A benchmark is refused unless the fund's valuations, up to the close, use at least two of its rows.
 - A period with no episodes gets the first panel alone, and the table of years if it's asked for.
 - An episode whose low came before the opening has no dot in the first panel.

@@ -13,8 +13,8 @@ const max_days_ahead = 3
 // return.
 const max_days_fresh = 7
 
-// Measuring from a level that's older than this would compare different stretches of the calendar.
-const max_days_before_peak = 35
+// A level that's older than this doesn't say where the benchmark stood at the fund's peak or low.
+const max_days_old = 35
 
 data Quote { line: Int, date: Date, level: F64 }
 
@@ -91,17 +91,18 @@ fn Benchmark.latest(self, date: Date) -> Size? {
   Size.of(@sightings.partition_point(sighting => sighting.date <= date) - 1)
 }
 
+// Finds the sighting that the valuation on this date uses, if its quote is at most this old.
+fn Benchmark.recent(self, date: Date, max_days: Int) -> Size? {
+  at = try @latest(date)
+  if time.days_between(@sightings[at].quoted_on, date) <= max_days { at } else { none }
+}
+
 // The return between the levels that the valuations on these two dates use. Returns none unless
 // both are fresh, and they're different quotes.
 pub fn Benchmark.growth(self, start: Date, end: Date) -> Share? {
-  first = try @fresh(start)
-  last = try @fresh(end)
+  first = @sightings[try @recent(start, max_days_fresh)]
+  last = @sightings[try @recent(end, max_days_fresh)]
   if first.quoted_on == last.quoted_on { none } else { ratio(last.level, first.level) }
-}
-
-fn Benchmark.fresh(self, date: Date) -> Sighting? {
-  seen = @sightings[try @latest(date)]
-  if time.days_between(seen.quoted_on, date) <= max_days_fresh { seen } else { none }
 }
 
 // It's an exact fraction, since one level over another may be too large for a float.
@@ -117,14 +118,13 @@ fn scaled_up(level: F64) -> Integer {
 }
 
 // Measures the benchmark against where it stood at `start`. Its depth is its deepest fall by `end`,
-// though its line may go on past that. Returns none if the benchmark has no quote for `start`, or
-// one that's too old, or no newer one by `end`.
-pub fn Benchmark.compare(self, start: Date, end: Date) -> Comparison? {
-  first = try @latest(start)
+// though its line may go on past that. Returns none if the benchmark has no recent quote for
+// `start` or for the fund's low, or no newer one than the first by `end`.
+pub fn Benchmark.compare(self, start: Date, fund_low: Date, end: Date) -> Comparison? {
+  first = try @recent(start, max_days_old)
   closing = try @latest(end)
-  if closing == first { return none }
+  if closing == first or @recent(fund_low, max_days_old) is none { return none }
   seen = @sightings
-  if time.days_between(seen[first].quoted_on, start) > max_days_before_peak { return none }
   base = seen[first].level
   low = first + (seen[first..=closing].find_min_by(each => each.level) else panic("it has two"))
   last = @line_end(first, low, closing)

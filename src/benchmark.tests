@@ -21,9 +21,11 @@ fn valued_on(days: [Int]) -> List<Valuation> {
   days.map(day => Valuation { date: january(day), value: 1, paid_in: 0, paid_out: 0 })
 }
 
-// The fund is valued every day, and its episode runs from the 2nd to the 5th.
+// The fund is valued every day, and its episode runs from the 2nd to the 5th, with its low on the
+// 3rd.
 fn compare(levels: [Int]) -> Comparison? {
-  read(daily(levels), valued_on([1, 2, 3, 4, 5, 6, 7, 8])).compare(january(2), january(5))
+  read(daily(levels), valued_on([1, 2, 3, 4, 5, 6, 7, 8]))
+    .compare(january(2), january(3), january(5))
 }
 
 fn summary(levels: [Int]) -> Text {
@@ -48,8 +50,9 @@ test "if it goes deeper after the fund's recovery and before its own, it stops w
 }
 
 test "a level that the fund's recovery looks ahead to is part of the episode" {
-  benchmark = read("date,level\n2020-01-01,4\n2020-01-21,2\n2020-01-31,1\n", valued_on([1, 20, 31]))
-  expect benchmark.compare(january(1), january(20)) is some(found)
+  benchmark =
+    read("date,level\n2020-01-01,4\n2020-01-21,2\n2020-01-31,1\n", valued_on([1, 10, 20, 31]))
+  expect benchmark.compare(january(1), january(10), january(20)) is some(found)
     and found.track.depth == 0.5
     and found.to == january(21)
 }
@@ -80,17 +83,18 @@ test "an episode that it doesn't cover has no comparison" {
 test "the level at a peak may be 35 days old, and no more" {
   (quoted_on, is_used) = each(("2019-12-01", true), ("2019-11-30", false))
   benchmark = read("date,level\n{quoted_on},4\n2020-01-10,3\n", valued_on([1, 5, 10]))
-  expect (benchmark.compare(january(5), january(10)) is not none) == is_used
+  expect (benchmark.compare(january(5), january(10), january(10)) is not none) == is_used
 }
 
 test "a fall between two valuations isn't seen" {
   benchmark = read(daily([4, 1, 3, 9, 4]), valued_on([1, 3, 5]))
-  expect benchmark.compare(january(1), january(5)) is some(found) and found.track.depth == 0.25
+  expect benchmark.compare(january(1), january(3), january(5)) is some(found)
+    and found.track.depth == 0.25
 }
 
 test "Friday's quotes take as long to recover as a fund that's valued on Sundays" {
   fridays = "date,level\n2020-01-03,100\n2020-01-10,90\n2020-01-17,100\n"
-  found = read(fridays, valued_on([5, 12, 19])).compare(january(5), january(19))
+  found = read(fridays, valued_on([5, 12, 19])).compare(january(5), january(12), january(19))
   expect found?.track.days_to_recover == 14
 }
 
@@ -123,7 +127,8 @@ fn expect_same_tracks(holder: Fund, levels_text: Str) {
   history = History(holder)
   benchmark = read(levels_text, history.fund.valuations)
   for episode in history.drawdowns.episodes {
-    found = benchmark.compare(history.date(episode.peak), history.date(history.end(episode)))
+    (start, low, end) = (episode.peak, episode.low, history.end(episode))
+    found = benchmark.compare(history.date(start), history.date(low), history.date(end))
     expect found?.track == track.of_fund(history, episode)
   }
 }

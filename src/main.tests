@@ -105,7 +105,7 @@ test "the benchmark is shown beside each episode" with scenarios {
     write_file("late.csv", "date,level\n2020-05-31,1\n2020-06-30,2\n")
     late = run_command("fund.csv -b late.csv").stdout
     expect late.contains(">Benchmark: no data for these dates<")
-    expect late.contains(">Benchmark: no fall up to 30 Jun 2020<")
+    expect late.contains(">Benchmark: never below its start up to 30 Jun 2020<")
   })
 }
 

@@ -67,13 +67,14 @@ pub fn draw(history: History, worst: [Ranked], benchmark: Benchmark?) -> Block {
 
 fn course_for(ranked: Ranked, history: History, benchmark: Benchmark?) -> Course {
   start = history.date(ranked.episode.peak)
+  low = history.date(ranked.episode.low)
   end = history.date(history.end(ranked.episode))
   Course {
     name: "#{ranked.rank}",
     color: ranked.color,
     start,
     fund: track.of_fund(history, ranked.episode),
-    comparison: if benchmark is some(supplied) { supplied.compare(start, end) } else { none },
+    comparison: if benchmark is some(supplied) { supplied.compare(start, low, end) } else { none },
   }
 }
 
@@ -115,7 +116,10 @@ fn Course.draw_benchmark(self, frame: Plot, y: F64) -> Html {
 fn describe(comparison: Comparison, start: Date) -> Text {
   since = if comparison.from == start { "" } else { " from {wording.date(comparison.from)}" }
   until = wording.date(comparison.to)
-  if not comparison.has_fall() { return "Benchmark{since}: no fall up to {until}" }
+  if not comparison.has_fall() {
+    return "Benchmark{since}: never below its start up to {until}"
+  }
+
   days = comparison.track.days_to_recover
   outcome = if days is none { "not recovered by {until}" } else { wording.outcome(days) }
   "Benchmark{since}: {wording.depth(comparison.track.depth)}, {outcome}"
