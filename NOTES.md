@@ -20,7 +20,8 @@
 4. An unfinished episode is shown without a recovery time.
 5. A fall in value is fully accounted for by investments, contributions and payouts.
 6. A ledger that can't give true returns is refused, with the line at fault. Nothing is guessed
-   unless I ask. After a chosen period's close, a row only has to be readable.
+   unless I ask. After a chosen period's close, a row only has to be readable, and one that's hidden
+   in a quoted cell isn't.
 7. No gain or loss is estimated if payments between the two valuations ever moved the fund by more
    than a quarter.
 8. A fund that holds its benchmark and is valued on each month's last working day shows the same
@@ -52,6 +53,8 @@
   money on it. If the period is also refused for a reason above, that reason is given instead.
 - After a total loss the index stays at zero, whatever is paid in later.
 - Headings can be in any order or case, and other columns are ignored. A needed one can't repeat.
+- A row that's hidden in a quoted cell is blamed before any other row's mistake, even if the cell is
+  never closed. Spaces around its date are ignored, but a date in quotes of its own doesn't count.
 - If the index stays level at a peak, the episode starts on the last of those dates. The date that
   ends one episode can be the peak of the next.
 - The worst episode is the deepest. The earlier wins a tie, both between episodes and between lows.

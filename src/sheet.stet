@@ -36,6 +36,7 @@ fn read_rows(text: Str, columns: [Str]) -> List<Row> {
     }
   })
 
+  refuse_hidden_rows(text, names)
   var found = List<Row>()
   while reader.next() {
     if reader.row.size != names.size {
@@ -49,6 +50,36 @@ fn read_rows(text: Str, columns: [Str]) -> List<Row> {
   }
 
   found
+}
+
+// Two ditto marks are valid CSV, and make one quoted cell of all that's between them. A row in
+// there would be dropped, and its payouts drawn as a loss.
+fn refuse_hidden_rows(text: Str, names: [Text]) {
+  date_place = names.find_where(name => name == "date") else panic("every sheet needs its dates")
+  var is_quoted = false
+  for at, line in text.lines() {
+    if is_quoted {
+      cells = line.split(',').list()
+      if cells.size == names.size and Date.parse(cells[date_place].trim()) is some(date) {
+        message = "this looks like a row for {date}, but it starts inside a quoted cell: "
+          + "check the quotation marks above it"
+        fail Mistake { line: at + 1, message }
+      }
+    }
+
+    if line.has('"') { is_quoted = ends_quoted(line, is_quoted) }
+  }
+}
+
+// A quote opens a cell only at its start, and the next one that isn't doubled closes it.
+fn ends_quoted(line: Str, starts_quoted: Bool) -> Bool {
+  var is_quoted = starts_quoted
+  for piece in line.split(',') {
+    inside = if is_quoted { piece } else { piece.strip_prefix(`"`) else continue }
+    is_quoted = not inside.replace(`""`, "").has('"')
+  }
+
+  is_quoted
 }
 
 pub fn Row.cell(self, column: Str) -> Str {
