@@ -568,6 +568,16 @@ test "the chart covers the period, and has its years" with scenarios {
   })
 }
 
+test "the chart's table keeps payments that are small beside the fund" with scenarios {
+  with_tool(() => {
+    write_ledger("2019-03-31,12000000,,\n2020-03-31,12300000,40000,149000\n")
+    by_year =
+      picture.panel(run_command("fund.csv --years 03-31").stdout, "Scheme year by scheme year")
+    expect by_year.row(by_year.text(each("2020", "Total")))[3..8].map(cell => cell.words)
+      == ["12.000m", "+0.409m", "+0.040m", "−0.149m", "12.300m"]
+  })
+}
+
 const uneven_rows = """
   2018-03-31,1000200.40,,
   2018-09-30,700100.10,,50100.20
