@@ -77,7 +77,10 @@
 - The chart's table of years has a benchmark column only if there's a benchmark. It says "no data"
   or "n/a" where the list is empty, and "over 9999%" for a figure that's too wide.
 - In the chart, a table's unit is the smallest of 1, k, m, bn and tn that keeps its amounts under
-  10,000. Each is rounded by itself, so a row can be out in its last digit.
+  10,000. With no suffix they're exact. Otherwise they get three decimals if the largest exact
+  amount, ignoring signs, is under 100 of the unit, two if it's under 1,000, or else one.
+- Each of those amounts is rounded by itself, with halves going away from zero, so a row can be out
+  in its last digit. An exact zero reads `0`, and an amount that rounds to zero has no sign.
 - With `--thousands`, an episode's change in value goes to the nearest thousand, with halves going
   away from zero. A year's is the difference between its two rounded values, so the two lists can
   differ by 1 over the same dates.

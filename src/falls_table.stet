@@ -3,7 +3,7 @@ import markup
 import ./history { History }
 import ./plot
 import ./svg { Anchor, Block, Font, Pen }
-import ./wording { Unit }
+import ./wording { Scale }
 import ./worst { Ranked }
 
 table Column    | title: Str        | offset: F64 | anchor: Anchor {
@@ -27,7 +27,7 @@ pub fn draw(history: History, worst: [Ranked]) -> Block {
     parts.push(column.write(header_y, column.title, Font { color: svg.muted }))
   }
 
-  unit = unit_for(history, worst)
+  scale = scale_for(history, worst)
   var y = header_y
   for ranked in worst {
     parts.push(svg.line(svg.left, y + 8.0, svg.right, y + 8.0, Pen { color: svg.faint }))
@@ -35,22 +35,22 @@ pub fn draw(history: History, worst: [Ranked]) -> Block {
     for column in Column.all {
       is_marked = column is :rank | :depth | :investments
       font = if is_marked { Font { color: ranked.color, is_bold: true } } else { Font {} }
-      parts.push(column.write(y, column.cell(history, ranked, unit), font))
+      parts.push(column.write(y, column.cell(history, ranked, scale), font))
     }
   }
 
   Block { height: y + 28.0, body: Html.join(parts) }
 }
 
-fn unit_for(history: History, worst: [Ranked]) -> Unit {
-  wording.unit_for(worst.flat_map(ranked => history.fall(ranked.episode).amounts()))
+fn scale_for(history: History, worst: [Ranked]) -> Scale {
+  wording.scale_for(worst.flat_map(ranked => history.fall(ranked.episode).amounts()))
 }
 
 fn Column.write(self, y: F64, words: Str, font: Font) -> Html {
   svg.text(svg.left + @offset, y, words, Font { ..font, anchor: @anchor })
 }
 
-fn Column.cell(self, history: History, ranked: Ranked, unit: Unit) -> Text {
+fn Column.cell(self, history: History, ranked: Ranked, scale: Scale) -> Text {
   episode = ranked.episode
   fall = history.fall(episode)
   match self {
@@ -60,9 +60,9 @@ fn Column.cell(self, history: History, ranked: Ranked, unit: Unit) -> Text {
     :regained =>
       episode.recovery.map(recovery => wording.date(history.date(recovery))) else "not yet"
     :depth => wording.depth(episode.depth)
-    :investments => unit.change(fall.investments)
-    :payouts => unit.change(-fall.payouts)
-    :contributions => unit.change(fall.contributions)
-    :change => unit.change(fall.change)
+    :investments => scale.change(fall.investments)
+    :payouts => scale.change(-fall.payouts)
+    :contributions => scale.change(fall.contributions)
+    :change => scale.change(fall.change)
   }
 }

@@ -8,7 +8,7 @@ test "a row separates the investment loss from the payments" {
   history = History(daily_fund(["9000,,", "8000,100,600", "6000,,500", "7000,,"]))
   ranked = worst.pick(history, 1)[0]
   expect Column.all
-      .map(column => column.cell(history, ranked, unit_for(history, [ranked])))
+      .map(column => column.cell(history, ranked, scale_for(history, [ranked])))
       .join("|")
     == "#1|1 Jan 2020|3 Jan 2020|not yet|−23.3%|−2,000.00|−1,100.00|+100.00|−3,000.00"
 }
@@ -16,7 +16,7 @@ test "a row separates the investment loss from the payments" {
 test "all the rows share a unit" {
   history = History(daily_fund(["9000000,,", "4500000,,", "90000000,81000000,", "9000000,,"]))
   page = chart.render("", history, none, 3)
-  expect page.count(">−81.0m<") == 2 and page.count(">−4.5m<") == 2
+  expect page.count(">−81.000m<") == 2 and page.count(">−4.500m<") == 2
 }
 
 // Reads each cell of the drawn table by the heading that stands over it.
@@ -24,7 +24,7 @@ fn expect_drawn(model: Market, count: worst.Count) {
   page = chart.render("", model.history(), none, count)
   panel = picture.panel(page, "What moved the value, from each peak to its low")
   expect panel.marks.count(mark => mark.words.starts_with("#")) == model.worst(count).size
-  unit = wording.unit_for(model.worst(count).flat_map(episode => model.fall(episode).amounts()))
+  scale = wording.scale_for(model.worst(count).flat_map(episode => model.fall(episode).amounts()))
   for at, episode in model.worst(count) {
     rank = panel.text("#{at + 1}")
     expect rank.fill == picture.panel(page, "Depth below the last peak").text("#{at + 1}: ").fill
@@ -41,10 +41,10 @@ fn expect_drawn(model: Market, count: worst.Count) {
       "Low: {wording.date(model.date(episode.low))}",
       "Peak regained: {regained}",
       "Depth: {wording.depth(episode.depth)}",
-      "Investments: {unit.change(fall.investments)}",
-      "Pensions paid: {unit.change(-fall.payouts)}",
-      "Contributions: {unit.change(fall.contributions)}",
-      "Change in value: {unit.change(fall.change)}",
+      "Investments: {scale.change(fall.investments)}",
+      "Pensions paid: {scale.change(-fall.payouts)}",
+      "Contributions: {scale.change(fall.contributions)}",
+      "Change in value: {scale.change(fall.change)}",
     ]
   }
 }

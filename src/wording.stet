@@ -12,34 +12,45 @@ pub fn month_and_year(day: Date) -> Text { "{month_names[day.month - 1]} {day.ye
 
 pub fn date(day: Date) -> Text { "{day.day} {month_and_year(day)}" }
 
-pub table Unit | size: Int         | suffix: Str {
-  one          | 1                 | ""
-  thousand     | 1000              | "k"
-  million      | 1_000_000         | "m"
-  billion      | 1_000_000_000     | "bn"
-  trillion     | 1_000_000_000_000 | "tn"
+table Unit | size: Int         | suffix: Str {
+  one      | 1                 | ""
+  thousand | 1000              | "k"
+  million  | 1_000_000         | "m"
+  billion  | 1_000_000_000     | "bn"
+  trillion | 1_000_000_000_000 | "tn"
 }
 
-// The one unit for all the amounts in a table. The largest may run to four digits, so that the
+// How all the amounts in a table are written. With no suffix they're exact, whatever the places.
+pub type Scale { unit: Unit, places: Places }
+
+type Places = Int where 1 <= it <= 3
+
+// The largest amount may run to four digits, and has at least five with its decimals, so that the
 // smaller ones keep some of theirs.
-pub fn unit_for(amounts: [Money]) -> Unit {
-  fitting =
-    Unit.all.first_where(unit => amounts.all(each => each.abs() < Money(10_000 * unit.size)))
-  fitting else Unit.trillion
+pub fn scale_for(amounts: [Money]) -> Scale {
+  unit = Unit.all.first_where(unit => are_under(amounts, 10_000 * unit.size)) else Unit.trillion
+  if are_under(amounts, 100 * unit.size) { return Scale { unit, places: 3 } }
+  Scale { unit, places: if are_under(amounts, 1000 * unit.size) { 2 } else { 1 } }
+}
+
+fn are_under(amounts: [Money], limit: Int) -> Bool {
+  amounts.all(each => each.abs() < Money(limit))
 }
 
 // Leaves out the sign.
-pub fn Unit.amount(self, money: Money) -> Text {
+pub fn Scale.amount(self, money: Money) -> Text {
   if money == 0 { return "0" }
-  if self is :one { return money.abs().text().with_commas() }
-  tenths = (money.abs().units + @size * 5) / (@size * 10)
-  "{(tenths / 10).with_commas()}.{tenths % 10}{@suffix}"
+  if @unit is :one { return money.abs().text().with_commas() }
+  per_unit = Int(10).pow(@places)
+  step = Money(@unit.size / per_unit).units
+  steps = (money.abs().units + step / 2) / step
+  "{(steps / per_unit).with_commas()}.{(steps % per_unit).zero_pad(@places)}{@unit.suffix}"
 }
 
-// An amount that's too small to show in this unit has no sign.
-pub fn Unit.change(self, money: Money) -> Text {
+// An amount that's too small to show at this scale has no sign.
+pub fn Scale.change(self, money: Money) -> Text {
   words = @amount(money)
-  if money == 0 or words == "0.0{@suffix}" { return words }
+  if money == 0 or words == "0.{"0".repeat(@places)}{@unit.suffix}" { return words }
   if money < 0 { "−{words}" } else { "+{words}" }
 }
 

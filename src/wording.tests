@@ -1,15 +1,17 @@
 fn changes(amounts: [Money]) -> Text {
-  amounts.map(each => unit_for(amounts).change(each)).join(" ")
+  amounts.map(each => scale_for(amounts).change(each)).join(" ")
 }
 
 test changes {
   [0]                      => "0"
   [-999.99]                => "−999.99"
   [9999.99, 0.01]          => "+9,999.99 +0.01"
-  [-10_000, 50, -49.99]    => "−10.0k +0.1k 0.0k"
-  [999_949, 999_999]       => "+999.9k +1,000.0k"
+  [-10_000, 50, -49.99]    => "−10.000k +0.050k −0.050k"
+  [-10_000, 0.50, -0.49]   => "−10.000k +0.001k 0.000k"
+  [1_000_000, 50, -49.99]  => "+1,000.0k +0.1k 0.0k"
+  [999_949, 999_999]       => "+999.95k +1,000.00k"
   [-1_214_000_000, -546_000_000, 526_000_000, -1_234_000_000] => "−1,214.0m −546.0m +526.0m −1,234.0m"
-  [-23_400_000_000, 0]     => "−23.4bn 0"
+  [-23_400_000_000, 0]     => "−23.400bn 0"
   [10_000_000_000_000_000] => "+10,000.0tn"
 }
 

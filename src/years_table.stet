@@ -6,7 +6,7 @@ import ./history { History }
 import ./ledger { Money }
 import ./plot
 import ./svg { Anchor, Block, Font, Pen }
-import ./wording { Unit }
+import ./wording { Scale }
 import ./years { Row, YearEnd }
 
 table Column    | title: Str      | offset: F64 | anchor: Anchor {
@@ -29,7 +29,7 @@ const row_height = 26.0
 
 pub fn draw(history: History, benchmark: Benchmark?, year_end: YearEnd) -> Block {
   rows = years.divide(history, year_end).rows()
-  unit = wording.unit_for(rows.flat_map(row => amounts_shown(history, row)))
+  scale = wording.scale_for(rows.flat_map(row => amounts_shown(history, row)))
   columns = Column.all.filter(column => column is not :benchmark or benchmark is not none)
   var parts: List<Html> = [plot.heading("Scheme year by scheme year")]
   for column in columns {
@@ -43,7 +43,7 @@ pub fn draw(history: History, benchmark: Benchmark?, year_end: YearEnd) -> Block
     parts.push(svg.line(svg.left, y + 8.0, svg.right, y + 8.0, rule))
     y += row_height
     for column in columns {
-      parts.push(column.write(y, column.cell(history, benchmark, row, unit), Font {
+      parts.push(column.write(y, column.cell(history, benchmark, row, scale), Font {
         is_bold: is_total,
       }))
     }
@@ -61,16 +61,16 @@ fn Column.write(self, y: F64, words: Str, font: Font) -> Html {
   svg.text(svg.left + @offset, y, words, Font { ..font, anchor: @anchor })
 }
 
-fn Column.cell(self, history: History, benchmark: Benchmark?, row: Row, unit: Unit) -> Text {
+fn Column.cell(self, history: History, benchmark: Benchmark?, row: Row, scale: Scale) -> Text {
   match self {
     :year => row.year.map(year => "{year}") else "Total"
     :from => wording.date(history.date(row.from))
     :to => wording.date(history.date(row.to))
-    :opening => unit.amount(history.value(row.from))
-    :investments => unit.change(row.amounts.investments)
-    :contributions => unit.change(row.amounts.contributions)
-    :payouts => unit.change(-row.amounts.payouts)
-    :closing => unit.amount(history.value(row.to))
+    :opening => scale.amount(history.value(row.from))
+    :investments => scale.change(row.amounts.investments)
+    :contributions => scale.change(row.amounts.contributions)
+    :payouts => scale.change(-row.amounts.payouts)
+    :closing => scale.amount(history.value(row.to))
     :growth => wording.growth(row.growth)
     :benchmark =>
       row.benchmark_growth(history, benchmark).map(growth => wording.growth(growth)) else "no data"

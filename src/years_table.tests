@@ -26,7 +26,7 @@ fn percent_change(from: Int, to: Int) -> Text {
 
 fn expect_drawn(model: Market, month: Int, day: Int) {
   expected = model.years(month, day)
-  unit = wording.unit_for(expected.flat_map(year => {
+  scale = wording.scale_for(expected.flat_map(year => {
     moved = model.bridge(year.from, year.to)
     [Money(model.value(year.from)), Money(model.value(year.to))] + moved.amounts()[..3]
   }))
@@ -38,11 +38,11 @@ fn expect_drawn(model: Market, month: Int, day: Int) {
     top = model.top_price(year.to)
     "Year: {year.name.map(number => "{number}") else "Total"}, "
       + "From: {wording.date(model.date(year.from))}, To: {wording.date(model.date(year.to))}, "
-      + "Opening value: {unit.amount(Money(model.value(year.from)))}, "
-      + "Investments: {unit.change(moved.investments)}, "
-      + "Contributions: {unit.change(moved.contributions)}, "
-      + "Pensions paid: {unit.change(-moved.payouts)}, "
-      + "Closing value: {unit.amount(Money(model.value(year.to)))}, "
+      + "Opening value: {scale.amount(Money(model.value(year.from)))}, "
+      + "Investments: {scale.change(moved.investments)}, "
+      + "Contributions: {scale.change(moved.contributions)}, "
+      + "Pensions paid: {scale.change(-moved.payouts)}, "
+      + "Closing value: {scale.amount(Money(model.value(year.to)))}, "
       + "Return: {percent_change(model.price(year.from), price)}, "
       + "Depth: {percent_change(top, price)}, Gain needed: {percent_change(price, top)}"
   })
