@@ -201,6 +201,19 @@ test "a benchmark that rises and then crashes is only said to stay above its sta
   })
 }
 
+test "equal falls read alike, at an exact half" with scenarios {
+  with_tool(() => {
+    page = chart_beside(
+      "2019-12-31,1000000,,\n2020-01-31,968500,,\n2020-02-29,1000000,,\n2020-03-31,1000000,,\n"
+        + "2020-04-30,1010000,,\n",
+      "2019-12-31,100.00\n2020-01-31,96.85\n2020-02-29,99.00\n2020-03-31,96.85\n2020-04-30,100.00\n",
+    )
+
+    expect key_for(page, 1)
+      == ["Fund: −3.2%, recovered in 2 months", "Benchmark: −3.2%, recovered in 4 months"]
+  })
+}
+
 test "a return is estimated only on request, and the chart says so" with scenarios {
   with_tool(() => {
     write_file("gap.csv", "{fund_csv}\n2020-03-15,,,10")
@@ -485,6 +498,21 @@ test "a year has the benchmark's return if both of its levels are fresh" with sc
       "2020,2019-03-29,2020-03-31,800.00,200.00,20.00,120.00,900.00,26.00,20.00,0.00,0.00",
       "2021,2020-03-31,2020-09-30,900.00,-90.00,0.00,50.00,760.00,-10.00,,10.00,11.11",
       "total,2017-03-31,2020-09-30,1000.00,100.00,50.00,390.00,760.00,12.27,,10.00,11.11",
+    ])
+  })
+}
+
+test "equal returns read alike, and so do a loss and the depth that it leaves" with scenarios {
+  with_tool(() => {
+    write_ledger("2019-12-31,2000000,,\n2020-12-31,2000000,,46900\n2021-12-31,1979900,,\n")
+    write_file(
+      "index.csv",
+      "date,level\n2019-12-31,200.00\n2020-12-31,204.69\n2021-12-31,202.6328655\n",
+    )
+    expect_years("-b index.csv --years 12-31", [
+      "2020,2019-12-31,2020-12-31,2000000.00,46900.00,0.00,46900.00,2000000.00,2.35,2.35,0.00,0.00",
+      "2021,2020-12-31,2021-12-31,2000000.00,-20100.00,0.00,0.00,1979900.00,-1.01,-1.01,1.01,1.02",
+      "total,2019-12-31,2021-12-31,2000000.00,26800.00,0.00,46900.00,1979900.00,1.32,1.32,1.01,1.02",
     ])
   })
 }
