@@ -36,6 +36,7 @@
 13. `--thousands` adds and drops no row, and changes no rank, date, count of days or percentage.
     Rules 1, 5, 11 and 12 hold of the thousands as they're listed.
 14. Nothing after the fund's recovery changes the benchmark's depth for that episode.
+15. Exactly equal falls, or returns, read alike for the fund and its benchmark.
 
 ## Other rules
 - An amount is from 0 to 10^16, with at most two decimals, and so are the totals paid in and out.
@@ -72,8 +73,10 @@
 - A benchmark is refused unless the fund's valuations, up to the close, use at least two of its rows.
 - A period with no episodes gets the first panel alone, and the table of years if it's asked for.
 - An episode whose low came before the opening has no dot in the first panel.
-- A year's return and gain needed are rounded from exact fractions, with halves going away from
-  zero. Its depth is rounded as an episode's is, so an exact half can go either way.
+- Every percentage in the chart and the lists is rounded from the exact figure, with halves going
+  away from zero. In the chart, a depth below 0.05% reads "under 0.1%".
+- A benchmark's level counts exactly as it's written, however many digits it has. It may have an
+  exponent, but one that's beyond a float's range, such as `1e999` or `1e-999`, is refused.
 - The chart's table of years has a benchmark column only if there's a benchmark. It says "no data"
   or "n/a" where the list is empty, and "over 9999%" for a figure that's too wide.
 - In the chart, a table's unit is the smallest of 1, k, m, bn and tn that keeps its amounts under

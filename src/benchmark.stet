@@ -16,16 +16,20 @@ const max_days_fresh = 7
 // A level that's older than this doesn't say where the benchmark stood at the fund's peak or low.
 const max_days_old = 35
 
-data Quote { line: Int, date: Date, level: F64 }
+// A level as it was written, with no rounding.
+type ExactLevel = Share where it.part.sign() > 0 and it.whole.sign() > 0
+
+data Quote { line: Int, date: Date, level: ExactLevel }
 
 // A quote, and the date of the first valuation that saw it.
-data Sighting { date: Date, level: F64, quoted_on: Date }
+data Sighting { date: Date, level: ExactLevel, quoted_on: Date }
 
 // The sightings are in date order.
 pub type Benchmark { sightings: List<Sighting> }
 
-// What the benchmark did during an episode, between its quotes on these two dates.
-pub data Comparison { from: Date, to: Date, track: Track }
+// What the benchmark did during an episode, between its quotes on these two dates. `left` is the
+// share of its starting level that was left at its low.
+pub data Comparison { from: Date, to: Date, left: Share, track: Track }
 
 // Keeps only one quote for each valuation, and times it by that valuation. A daily benchmark would
 // otherwise show lows and recoveries that a fund valued each month can't.
@@ -53,7 +57,7 @@ pub fn read(text: Str, valuations: [Valuation]) -> Benchmark {
 // on the next valuation's date or later is left for that one.
 fn quote_for(quotes: [Quote], date: Date, next_valuation: Date?) -> Quote? {
   known = quotes.partition_point(quote => quote.date <= date)
-  latest = quotes[..known].last()
+  latest: read Quote? = quotes[..known].last()
   if latest is some(quote) and time.days_between(quote.date, date) <= max_days_fresh {
     return quote
   }
@@ -67,11 +71,8 @@ fn read_quotes(text: Str) -> List<Quote> {
   var quotes = List<Quote>()
   for row in sheet.rows(text, ["date", "level"]) {
     date = row.date()
-    if row.cell("level").to_float() is some(level) and 0.0 < level < F64.infinity() {
-      quotes.push(Quote { line: row.line, date, level })
-    } else {
-      fail row.mistake("level must be a number above 0")
-    }
+    level = read_level(row.cell("level")) else fail row.mistake("level must be a number above 0")
+    quotes.push(Quote { line: row.line, date, level })
   }
 
   quotes.sort_by(quote => quote.date)
@@ -84,6 +85,17 @@ fn read_quotes(text: Str) -> List<Quote> {
   }
 
   quotes
+}
+
+fn read_level(text: Str) -> ExactLevel? {
+  // A float only checks the form. Its range keeps an exponent from asking for a vast power of ten.
+  if (try text.to_float()) <= 0.0 { return none }
+  (number, exponent) = text.cut(if text.has('E') { 'E' } else { 'e' })
+  decimals = number.cut('.').1 else ""
+  digits = try Integer.parse_decimal(number.replace(".", ""), number.size)
+  power = (try (exponent else "0").to_int()) - decimals.size
+  ten = Integer.from_int(10)
+  Share { part: digits.mul(ten.pow(max(power, 0))), whole: ten.pow(max(-power, 0)) }
 }
 
 // Finds the last sighting on or before the date.
@@ -102,19 +114,7 @@ fn Benchmark.recent(self, date: Date, max_days: Int) -> Size? {
 pub fn Benchmark.growth(self, start: Date, end: Date) -> Share? {
   first = @sightings[try @recent(start, max_days_fresh)]
   last = @sightings[try @recent(end, max_days_fresh)]
-  if first.quoted_on == last.quoted_on { none } else { ratio(last.level, first.level) }
-}
-
-// It's an exact fraction, since one level over another may be too large for a float.
-fn ratio(level: F64, base: F64) -> Share {
-  Share { part: scaled_up(level), whole: scaled_up(base) }
-}
-
-// Multiplies by a power of two that's large enough to make any float whole.
-fn scaled_up(level: F64) -> Integer {
-  (fraction, exponent) = level.frexp()
-  digits = Integer.from_float(fraction * F64(1 << 53)) else panic("a level is finite")
-  digits.shl(exponent + 1100)
+  if first.quoted_on == last.quoted_on { none } else { last.share_of(first) }
 }
 
 // Measures the benchmark against where it stood at `start`. Its depth is its deepest fall by `end`,
@@ -125,11 +125,11 @@ pub fn Benchmark.compare(self, start: Date, fund_low: Date, end: Date) -> Compar
   closing = try @latest(end)
   if closing == first or @recent(fund_low, max_days_old) is none { return none }
   seen = @sightings
-  base = seen[first].level
-  low = first + (seen[first..=closing].find_min_by(each => each.level) else panic("it has two"))
+  base = seen[first]
+  low = @lowest(first, closing)
   last = @line_end(first, low, closing)
   var days_to_recover: Int? = none
-  if low > first and seen[last].level >= base {
+  if low > first and not seen[last].is_below(base) {
     days_to_recover = time.days_between(start, seen[last].date)
   }
 
@@ -139,10 +139,21 @@ pub fn Benchmark.compare(self, start: Date, fund_low: Date, end: Date) -> Compar
   }
 
   Comparison {
-    from: seen[first].quoted_on,
+    from: base.quoted_on,
     to: seen[last].quoted_on,
+    left: seen[low].share_of(base),
     track: Track { samples, depth: seen[low].depth(base), days_to_recover },
   }
+}
+
+// Finds the first of the lowest sightings from `first` through `closing`.
+fn Benchmark.lowest(self, first: Size, closing: Size) -> Size {
+  var low = first
+  for at in first + 1..closing + 1 {
+    if @sightings[at].is_below(@sightings[low]) { low = at }
+  }
+
+  low
 }
 
 // A fall is followed from its low until it's level with `first` again, or the sightings run out. If
@@ -151,16 +162,23 @@ fn Benchmark.line_end(self, first: Size, low: Size, closing: Size) -> Size {
   if low == first { return closing }
   seen = @sightings
   for at in low + 1..seen.size {
-    if seen[at].level >= seen[first].level { return at }
-    if seen[at].level < seen[low].level { return closing }
+    if not seen[at].is_below(seen[first]) { return at }
+    if seen[at].is_below(seen[low]) { return closing }
   }
 
   seen.size - 1
 }
 
-// As in the first panel, anything above the starting level lies on the waterline.
-fn Sighting.depth(self, base: F64) -> F64 {
-  if @level < base { (base - @level) / base } else { 0.0 }
+fn Sighting.is_below(self, other: Sighting) -> Bool { @level.compare(other.level) < 0 }
+
+fn Sighting.share_of(self, base: Sighting) -> Share {
+  Share { part: @level.part.mul(base.level.whole), whole: @level.whole.mul(base.level.part) }
 }
 
-pub fn Comparison.has_fall(self) -> Bool { @track.depth > 0.0 }
+// As in the first panel, anything above the starting level lies on the waterline.
+fn Sighting.depth(self, base: Sighting) -> F64 {
+  share = @share_of(base)
+  if share.is_below_one() { share.shortfall() } else { 0.0 }
+}
+
+pub fn Comparison.has_fall(self) -> Bool { @left.is_below_one() }

@@ -21,6 +21,8 @@ fn valued_on(days: [Int]) -> List<Valuation> {
   days.map(day => Valuation { date: january(day), value: 1, paid_in: 0, paid_out: 0 })
 }
 
+fn exact(level: Str) -> Share { read_level(level) else panic("a test's level is valid") }
+
 // The fund is valued every day, and its episode runs from the 2nd to the 5th, with its low on the
 // 3rd.
 fn compare(levels: [Int]) -> Comparison? {
@@ -100,10 +102,22 @@ test "Friday's quotes take as long to recover as a fund that's valued on Sundays
 
 test "a bad benchmark is refused" {
   valuations = valued_on([1, 2])
-  level = each("0", "-1", "", "inf", "NaN", "1e999")
+  level = each("0", "-1", "", "inf", "NaN", "1e999", "1e-999", "1.2.3", "1e")
   expect read("date,level\n2020-01-01,{level}\n", valuations) fails Mistake { line: 2, .. }
   expect read("{daily([1, 2])}2020-01-01,1\n", valuations) fails Mistake { line: 4, .. }
   expect read(daily([0, 0, 1, 2]), valuations) fails Mistake { line: none, .. }
+}
+
+test "a level's notation and length don't change its worth" {
+  written =
+    each("+96.850", "096.85", "9685e-2", ".9685E+002", "9685.e-2", "96.85{"0".repeat(6000)}")
+  expect exact(written).compare(exact("96.85")) == 0
+}
+
+test "a level that's short of the start by less than a float can tell hasn't recovered" {
+  levels = "date,level\n2020-01-01,100\n2020-01-02,90\n2020-01-03,99.99999999999999999999\n"
+  found = read(levels, valued_on([1, 2, 3])).compare(january(1), january(2), january(3))
+  expect found is some(comparison) and comparison.track.days_to_recover is none
 }
 
 type Level = Int where 1 <= it <= 6
@@ -120,6 +134,7 @@ test "its depth is the worst within the episode, whatever comes before or after"
   found = compare(levels.map(level => Int(level))) else panic("it's quoted every day")
   lowest = during.min() else panic("there are four")
   expect found.track.depth == F64(during[0] - lowest) / F64(during[0])
+  expect found.left.part.mul_int(during[0]) == found.left.whole.mul_int(lowest)
   expect found.track.samples.all(sample => sample.depth <= found.track.depth)
 }
 
@@ -213,7 +228,7 @@ fn expect_days_used(valued: [Int], quoted: [Int]) {
   for at, day in valued {
     seen = benchmark.latest(january(day)).map(position => benchmark.sightings[position])
     expect seen?.quoted_on == expected[at].map(quote => january(quote))
-    expect seen?.level == expected[at].map(quote => F64(quote))
+    expect seen?.level == expected[at].map(quote => exact("{quote}"))
   }
 }
 

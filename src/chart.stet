@@ -54,7 +54,7 @@ fn summary(history: History) -> Text {
   latest = episodes.last() else return "{dates}. The investments never fell below a peak."
   count = episodes.size.with_noun("episode", "episodes")
   if latest.recovery is not none { return "{dates}. {count}, and none is unfinished." }
-  depth = wording.depth(history.drawdowns.depths[history.last()])
+  depth = wording.depth(history.left(history.last()))
   peak = wording.date(history.date(latest.peak))
   "{dates}. {count}. The latest is unfinished, at {depth} from the peak of {peak}."
 }

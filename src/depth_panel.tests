@@ -87,7 +87,7 @@ fn Drawn.expect_labels(self) {
     texts = @panel.all("text").filter(text => text.fill == color)
     is_earlier = episode.low < @model.opening
     expect texts.map(text => text.words) == [
-      "#{at + 1}: {wording.depth(episode.depth)}{if is_earlier { " (low came earlier)" } else { "" }}",
+      "#{at + 1}: {market.depth_words(episode.depth)}{if is_earlier { " (low came earlier)" } else { "" }}",
       wording.outcome(@model.days_to_recover(episode)),
     ]
 

@@ -59,7 +59,7 @@ fn Column.cell(self, history: History, ranked: Ranked, scale: Scale) -> Text {
     :low => wording.date(history.date(episode.low))
     :regained =>
       episode.recovery.map(recovery => wording.date(history.date(recovery))) else "not yet"
-    :depth => wording.depth(episode.depth)
+    :depth => wording.depth(history.left(episode.low))
     :investments => scale.change(fall.investments)
     :payouts => scale.change(-fall.payouts)
     :contributions => scale.change(fall.contributions)

@@ -40,7 +40,7 @@ fn expect_drawn(model: Market, count: worst.Count) {
       "Peak: {wording.date(model.date(episode.peak))}",
       "Low: {wording.date(model.date(episode.low))}",
       "Peak regained: {regained}",
-      "Depth: {wording.depth(episode.depth)}",
+      "Depth: {market.depth_words(episode.depth)}",
       "Investments: {scale.change(fall.investments)}",
       "Pensions paid: {scale.change(-fall.payouts)}",
       "Contributions: {scale.change(fall.contributions)}",

@@ -3,7 +3,7 @@ import time { Date }
 import ./episodes { Drawdowns, Episode }
 import ./fund { Bridge, Fund, Valuation }
 import ./ledger { Money }
-import ./performance
+import ./performance { Share }
 
 // The period that's reported runs from the valuation at `opening` to the last. The drawdowns are
 // the whole fund's, so that earlier peaks still count.
@@ -123,6 +123,14 @@ pub fn History.episodes(self) -> List<Episode> {
 pub fn History.date(self, position: Size) -> Date { @fund.valuations[position].date }
 
 pub fn History.value(self, position: Size) -> Money { @fund.valuations[position].value }
+
+// Exactly what's left of the last peak on this date.
+pub fn History.left(self, position: Size) -> Share {
+  require position < @fund.valuations.size
+  claim result.measures(@fund.growths, @drawdowns.peaks[position], position)
+
+  Share.between(@fund.growths, @drawdowns.peaks[position], position)
+}
 
 // Counts from the peak.
 pub fn History.days_to_recover(self, episode: Episode) -> Int? {

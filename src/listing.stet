@@ -4,6 +4,7 @@ import time { Date }
 import ./benchmark { Benchmark }
 import ./history { History }
 import ./ledger { Money }
+import ./performance { Share }
 import ./ranking
 import ./thousands
 import ./wording
@@ -54,7 +55,7 @@ pub fn render(history: History, may_estimate: Bool, in_thousands: Bool) -> Text 
       low: history.date(episode.low),
       recovered: episode.recovery.map(recovery => history.date(recovery)),
       days_to_recover: history.days_to_recover(episode),
-      depth_percent: depth_percent(episode.depth),
+      depth_percent: depth_percent(history.left(episode.low)),
       investments: money(fall.investments, in_thousands),
       contributions: money(fall.contributions, in_thousands),
       payouts: money(fall.payouts, in_thousands),
@@ -91,7 +92,7 @@ pub fn render_years(
       return_percent: wording.percent(row.growth, 2),
       benchmark_percent: row.benchmark_growth(history, benchmark)
         .map(growth => wording.percent(growth, 2)),
-      depth_percent: depth_percent(history.drawdowns.depths[row.to]),
+      depth_percent: depth_percent(row.left),
       gain_needed_percent: row.gain_needed().map(gain => wording.percent(gain, 2)),
       estimated: estimated(history, may_estimate),
     }
@@ -122,4 +123,4 @@ fn money(amount: Money, in_thousands: Bool) -> Text {
   if in_thousands { "{thousands.nearest(amount)}" } else { amount.text() }
 }
 
-fn depth_percent(depth: F64) -> Text { (depth * 100.0).to_fixed(2) }
+fn depth_percent(left: Share) -> Text { wording.percent(left, 2).trim_prefix("-") }

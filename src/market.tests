@@ -103,6 +103,9 @@ pub fn depths(numbers: [Int]) -> List<F64> {
   })
 }
 
+// The prices are small, so no depth is under 0.1%, or within a float's error of a half.
+pub fn depth_words(depth: F64) -> Text { "−{(depth * 100.0).to_fixed(1)}%" }
+
 pub fn Market.prices(self) -> List<Int> { List.filled_by(@closes.size, at => @price(at)) }
 
 pub fn Market.values(self) -> List<Int> { List.filled_by(@closes.size, at => @value(at)) }

@@ -7,7 +7,7 @@ import ./fund { Growth }
 
 // Where the index stood on one date. `peak` is the latest date that it was at its highest so far,
 // which may be this one, and `low` is the first date that it was at its lowest since. `depth` is
-// the share of that peak that's gone, from 0 to 1. It's rounded, so it's only for showing.
+// the share of that peak that's gone, from 0 to 1. It's rounded, so it's only for drawing.
 pub data Standing { peak: Size, low: Size, depth: F64 }
 
 // The index on a date is numerator / denominator: the product of all the growths up to it.
@@ -98,8 +98,8 @@ pub proof fn fall_is_a_loss(growths: [Growth], date: Int) {
   claim is_lower(growths, date + 1, date) or is_lower(growths, date + 1, 0)
 }
 
-// The index as an exact share of its last peak. Starting again at each peak keeps the numbers
-// short.
+// An exact fraction, such as the index's share of its last peak. Starting again at each peak keeps
+// the numbers short.
 pub data Share { part: Integer, whole: Integer }
 
 // part / whole is the index on `date` over the index on `peak`.
@@ -182,10 +182,10 @@ pub fn Share.compare(self, other: Share) -> Int {
   @part.mul(other.whole).compare(other.part.mul(@whole))
 }
 
-fn Share.is_below_one(self) -> Bool { @part.compare(@whole) < 0 }
+pub fn Share.is_below_one(self) -> Bool { @part.compare(@whole) < 0 }
 
 // It's rounded only once, so equal depths are equal floats.
-fn Share.shortfall(self) -> F64 {
+pub fn Share.shortfall(self) -> F64 {
   @whole.sub(@part).divide_to_float(@whole) else panic("a share below one is from 0 to 1")
 }
 

@@ -5,6 +5,7 @@ import ./axes
 import ./benchmark { Benchmark, Comparison }
 import ./history { History }
 import ./lanes
+import ./performance { Share }
 import ./plot { Plot }
 import ./svg { Block, Font, Pen, Point }
 import ./track { Track }
@@ -15,7 +16,14 @@ const row_height = 21.0
 const lane_height = 16.0
 const plot_height = 260.0
 
-data Course { name: Text, color: Text, start: Date, fund: Track, comparison: Comparison? }
+data Course {
+  name: Text,
+  color: Text,
+  start: Date,
+  fund: Track,
+  left: Share,  // What was left of the fund's peak at its low.
+  comparison: Comparison?,
+}
 
 pub fn draw(history: History, worst: [Ranked], benchmark: Benchmark?) -> Block {
   require not worst.is_empty()
@@ -74,6 +82,7 @@ fn course_for(ranked: Ranked, history: History, benchmark: Benchmark?) -> Course
     color: ranked.color,
     start,
     fund: track.of_fund(history, ranked.episode),
+    left: history.left(ranked.episode.low),
     comparison: if benchmark is some(supplied) { supplied.compare(start, low, end) } else { none },
   }
 }
@@ -95,7 +104,7 @@ fn Course.unfinished_tag(self, frame: Plot) -> Html {
 }
 
 fn Course.key(self, y: F64) -> Html {
-  fund = "Fund: {wording.depth(@fund.depth)}, {wording.outcome(@fund.days_to_recover)}"
+  fund = "Fund: {wording.depth(@left)}, {wording.outcome(@fund.days_to_recover)}"
   Html.join([
     svg.text(svg.left, y, "{@name} from {wording.date(@start)}", @font()),
     key_entry(svg.left + 170.0, y, @pen(), fund),
@@ -122,7 +131,7 @@ fn describe(comparison: Comparison, start: Date) -> Text {
 
   days = comparison.track.days_to_recover
   outcome = if days is none { "not recovered by {until}" } else { wording.outcome(days) }
-  "Benchmark{since}: {wording.depth(comparison.track.depth)}, {outcome}"
+  "Benchmark{since}: {wording.depth(comparison.left)}, {outcome}"
 }
 
 fn key_entry(x: F64, y: F64, pen: Pen, words: Str) -> Html {

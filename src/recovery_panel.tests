@@ -32,7 +32,7 @@ fn fund_line(model: Market, episode: Episode) -> Line {
   }
 
   outcome = wording.outcome(model.days_to_recover(episode))
-  words = "Fund: {wording.depth(episode.depth)}, {outcome}"
+  words = "Fund: {market.depth_words(episode.depth)}, {outcome}"
   Line { readings, is_recovered: episode.recovery is not none, words }
 }
 
@@ -78,7 +78,7 @@ fn benchmark_line(model: Market, episode: Episode) -> Line {
     return Line { words: "{name}: never below its start up to {last_date}" }
   }
 
-  fall = "{name}: {wording.depth(deepest)}"
+  fall = "{name}: {market.depth_words(deepest)}"
   recovery = recovered_at
     else return Line { readings, words: "{fall}, not recovered by {last_date}" }
   days = model.days(episode.peak, recovery)

@@ -54,8 +54,11 @@ pub fn Scale.change(self, money: Money) -> Text {
   if money < 0 { "−{words}" } else { "+{words}" }
 }
 
-pub fn depth(share: F64) -> Text {
-  if share < 0.0005 { "under 0.1%" } else { "−{(share * 100.0).to_fixed(1)}%" }
+// The depth of a fall that left this share of its peak. It takes no float, since one can't tell
+// which side of a half the fall was on.
+pub fn depth(left: Share) -> Text {
+  number = percent(left, 1)
+  if number == "0.0" { "under 0.1%" } else { "−{number.trim_prefix("-")}%" }
 }
 
 // The gain or loss in a growth, as a number of percent. It's rounded from the exact fraction, so it

@@ -67,9 +67,14 @@ test "they are on either side of each limit, and at a half" {
   expect_read_back([largest * each(1, -1), half, -half].map(cents => Money.units(cents)))
 }
 
-test depth {
-  0.34949 => "−34.9%"
-  0.0001  => "under 0.1%"
+fn depth_after_losing(lost: Int, whole: Int) -> Text {
+  depth(Share { part: Integer.from_int(whole - lost), whole: Integer.from_int(whole) })
+}
+
+test depth_after_losing {
+  34_949, 100_000 => "−34.9%"
+  315, 10_000     => "−3.2%"
+  1, 10_000       => "under 0.1%"
 }
 
 test "a percentage is rounded once, and never to minus zero" {

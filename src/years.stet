@@ -139,7 +139,7 @@ fn measure(history: History, year: Int?, from: Size, to: Size) -> Row {
     to,
     amounts: fund.bridge(history.fund.valuations[from], history.fund.valuations[to]),
     growth: Share.between(history.fund.growths, from, to),
-    left: Share.between(history.fund.growths, history.drawdowns.peaks[to], to),
+    left: history.left(to),
   }
 }
 

@@ -74,11 +74,7 @@ fn Column.cell(self, history: History, benchmark: Benchmark?, row: Row, scale: S
     :growth => wording.growth(row.growth)
     :benchmark =>
       row.benchmark_growth(history, benchmark).map(growth => wording.growth(growth)) else "no data"
-    :depth => if history.drawdowns.peaks[row.to] == row.to {
-      "0.0%"
-    } else {
-      wording.depth(history.drawdowns.depths[row.to])
-    }
+    :depth => if row.left.is_below_one() { wording.depth(row.left) } else { "0.0%" }
     :gain_needed => row.gain_needed().map(gain => wording.growth(gain)) else "n/a"
   }
 }
