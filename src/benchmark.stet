@@ -117,13 +117,33 @@ pub fn Benchmark.growth(self, start: Date, end: Date) -> Share? {
   if first.quoted_on == last.quoted_on { none } else { last.share_of(first) }
 }
 
+// `left` is the lowest of the levels that the valuations from `start` through `end` use, over the
+// first of them. No later level comes into it.
+spec fn Benchmark.is_worst_between(self, start: Date, end: Date, left: Share) -> Bool {
+  first = @latest(start) else return false
+  closing = @latest(end) else return false
+  base = @sightings[first].level
+  any low in first..closing + 1 {
+    @is_lowest(first, closing, low)
+      and left.part.value() == @sightings[low].level.part.value() * base.whole.value()
+      and left.whole.value() == @sightings[low].level.whole.value() * base.part.value()
+  }
+}
+
+spec fn Benchmark.is_lowest(self, first: Int, closing: Int, low: Int) -> Bool {
+  0 <= first <= low <= closing < @sightings.size
+    and every at in first..closing + 1 { not @sightings[at].level.is_less(@sightings[low].level) }
+}
+
 // Measures the benchmark against where it stood at `start`. Its depth is its deepest fall by `end`,
 // though its line may go on past that. Returns none if the benchmark has no recent quote for
 // `start` or for the fund's low, or no newer one than the first by `end`.
 pub fn Benchmark.compare(self, start: Date, fund_low: Date, end: Date) -> Comparison? {
+  claim if result is some(found) { @is_worst_between(start, end, found.left) }
+
   first = try @recent(start, max_days_old)
   closing = try @latest(end)
-  if closing == first or @recent(fund_low, max_days_old) is none { return none }
+  if closing <= first or @recent(fund_low, max_days_old) is none { return none }
   seen = @sightings
   base = seen[first]
   low = @lowest(first, closing)
@@ -148,8 +168,13 @@ pub fn Benchmark.compare(self, start: Date, fund_low: Date, end: Date) -> Compar
 
 // Finds the first of the lowest sightings from `first` through `closing`.
 fn Benchmark.lowest(self, first: Size, closing: Size) -> Size {
+  proved require first <= closing < @sightings.size
+  claim @is_lowest(first, closing, result)
+
   var low = first
   for at in first + 1..closing + 1 {
+    invariant @is_lowest(first, at - 1, low)
+
     if @sightings[at].is_below(@sightings[low]) { low = at }
   }
 
