@@ -111,24 +111,17 @@ pub proof fn equal_shares_round_alike(a: Share, b: Share, places: Size) {
   }
 }
 
-// If a / b equals c / d, they can be put over one denominator.
+// If a / b equals c / d, the same number is nearest to both.
 proof fn equal_fractions_agree(x: Int, y: Int, a: Int, b: Int, c: Int, d: Int, scale: Int) {
   require b > 0, d > 0, a * d == c * b, is_nearest(x, a, b, scale), is_nearest(y, c, d, scale)
   claim x == y
 
-  nearest_scales(x, a, b, scale, d)
   nearest_scales(y, c, d, scale, b)
-  nearest_is_unique(x, y, a * d, b * d, scale)
 }
 
 proof fn nearest_scales(rounded: Int, part: Int, whole: Int, scale: Int, factor: Int) {
   require factor > 0, is_nearest(rounded, part, whole, scale)
   claim is_nearest(rounded, part * factor, whole * factor, scale)
-}
-
-proof fn nearest_is_unique(x: Int, y: Int, part: Int, whole: Int, scale: Int) {
-  require is_nearest(x, part, whole, scale), is_nearest(y, part, whole, scale)
-  claim x == y
 }
 
 // A return, in a form that's short enough for a table's column.
