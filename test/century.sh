@@ -19,8 +19,11 @@ test "$(wc -l < list.csv)" -eq 2
 low=$(tail -n +2 fund.csv | sort -s -t, -k2,2n | awk -F, 'NR == 1 { print $1 }')
 grep -q "^1,1925-12-31,$low,2025-12-31,36525,33.33," list.csv
 
-"$PROGRAM" fund.csv -o chart.svg
-grep -q 'recovered in 100.0 years' chart.svg
+# The benchmark's levels are the fund's values, with the last day's payout added back.
+awk -F, 'NR == 1 { print "date,level" } NR > 1 { printf "%s,%.2f\n", $1, $2 + $4 }' fund.csv > index.csv
+"$PROGRAM" fund.csv -b index.csv -o chart.svg
+grep -q '>Fund: −33.3%, recovered in 100.0 years<' chart.svg
+grep -q '>Benchmark: −33.3%, recovered in 100.0 years<' chart.svg
 
 "$PROGRAM" fund.csv --years 12-31 --list > years.csv
 test "$(wc -l < years.csv)" -eq 102
