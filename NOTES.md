@@ -1,42 +1,33 @@
 # Notes
 
-## Open questions
-- **Is the level that the fund's recovery uses part of the episode, even if it's dated just after?**
-  A recovery on Friday 28 February can use a monthly level dated the 29th. That level is taken to be
-  the recovery's own, as rule 8 needs, so it counts towards the benchmark's depth under rule 14. As
-  for any valuation, it isn't used if the fund is valued again by its date.
-- **With `--thousands`, may the total be out by a thousand or more, where nothing else adds up?**
-  Rules 1, 11 and 12 can force that. Say a fund worth 10,400 takes in 200 one year and pays out 200
-  the next, five times over. Its value reads 10, 11, 10 and so on, so each payment has to read 1,
-  and their totals read 5 though they're 1,000. The rules are kept. The other ways are a table that
-  doesn't add up, or years with gains and losses that never happened. The total's investments can be
-  forced out in the same way, even past zero, but only if no rounding of the years avoids it.
-
 ## Rules that must always hold
 1. Money paid in or out never creates a loss or a recovery by itself.
 2. Episodes never overlap, and every date below an earlier peak is in one.
 3. An episode ends on the first date that the old peak is regained. Exactly level is enough, and a
    penny short isn't.
 4. An unfinished episode is shown without a recovery time.
-5. A fall in value is fully accounted for by investments, contributions and payouts.
+5. Every change in value, over a fall or a year, is its investments and contributions, less payouts,
+   to the penny.
 6. A ledger that can't give true returns is refused, with the line at fault. Nothing is guessed
-   unless I ask. After a chosen period's close, a row only has to be readable, and one that's hidden
-   in a quoted cell isn't.
+   unless the user asks. After a chosen period's close, a row only has to be readable, and one
+   that's hidden in a quoted cell isn't.
 7. No gain or loss is estimated if payments between the two valuations ever moved the fund by more
    than a quarter.
-8. A fund that holds its benchmark and is valued on each month's last working day shows the same
-   depths and recovery times as that benchmark dated at the calendar month ends, so long as no
-   such day is more than three days before its month's end.
+8. Exactly equal falls, or returns, read alike for the fund and its benchmark. A fund that holds its
+   benchmark and is valued on each month's last working day shows the same depths and recovery times
+   as that benchmark dated at the calendar month ends, so long as no such day is more than three
+   days before its month's end.
 9. A list whose figures are estimates says so.
 10. Choosing a period changes no date's depth, and no readable ledger row after the close affects
     the answer.
-11. Each year opens at the value at which the one before closed. Its investments and contributions,
-    less payouts, are its change in value to the penny.
-12. The years' amounts add up to the total's, and before rounding their returns chain to the total's.
-13. `--thousands` adds and drops no row, and changes no rank, date, count of days or percentage.
-    Rules 1, 5, 11 and 12 hold of the thousands as they're listed.
-14. Nothing after the fund's recovery changes the benchmark's depth for that episode.
-15. Exactly equal falls, or returns, read alike for the fund and its benchmark.
+11. Each year opens at the value at which the one before closed. The years' amounts add up to the
+    total's, and before rounding their returns chain to the total's.
+12. `--thousands` rounds only amounts. It adds and drops no row, and changes no rank, date, count of
+    days or percentage.
+13. Rules 1, 5 and 11 hold of the thousands as they're listed. Where nothing else adds up, the total
+    may stray by a thousand or more to keep them.
+14. Nothing after the fund's episode changes the benchmark's depth for it. The level that the fund's
+    recovery uses is part of the episode, even if it's dated just after.
 
 ## Other rules
 - An amount is from 0 to 10^16, with at most two decimals, and so are the totals paid in and out.
