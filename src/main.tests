@@ -48,9 +48,19 @@ fn write_ledger(rows: Str) {
   write_file("fund.csv", "date,value,contribution,payout\n{rows}")
 }
 
-fn expect_estimate_list(rows: Str) {
-  expect run_command("fund.csv --estimate --list")
-    == CommandResult { stdout: "{listed.lines()[0]},estimated\n{rows}" }
+const episodes_heading = "rank,peak,low,recovered,days_to_recover,depth_percent,"
+  + "investments,contributions,payouts,change_in_value"
+
+const years_heading = "year,from,to,opening_value,investments,contributions,payouts,closing_value,"
+  + "return_percent,benchmark_percent,depth_percent,gain_needed_percent"
+
+// The list has just these rows, under the heading that its options call for.
+fn expect_list(options: Str, rows: [Str]) {
+  heading = if options.contains("--years") { years_heading } else { episodes_heading }
+  last_column = if options.contains("--estimate") { ",estimated" } else { "" }
+  body = rows.map(row => "{row}\n").join("")
+  expect run_command("fund.csv {options} --list")
+    == CommandResult { stdout: "{heading}{last_column}\n{body}" }
 }
 
 fn too_large(line: Int, date: Str) -> CommandResult {
@@ -248,7 +258,7 @@ test "a large payout between valuations doesn't create a recovery" with scenario
 
     write_ledger("2019-12-31,1000,,\n2020-03-31,900,,\n2020-04-03,236,,700\n2020-06-30,236,,\n")
     expect run_command("fund.csv --estimate").stdout.contains(">Fund: −10.0%, not yet recovered<")
-    expect_estimate_list("1,2019-12-31,2020-03-31,,,10.00,-100.00,0.00,0.00,-100.00,no\n")
+    expect_list("--estimate", ["1,2019-12-31,2020-03-31,,,10.00,-100.00,0.00,0.00,-100.00,no"])
   })
 }
 
@@ -266,7 +276,7 @@ test "a refusal names the first date by which payments came to over a quarter" w
 test "exactly a quarter is estimated, and a valuation's own payments don't count" with scenarios {
   with_tool(() => {
     write_ledger("2020-01-01,1000,,\n2020-01-11,,,150\n2020-01-21,,,100\n2020-01-31,400,,300\n")
-    expect_estimate_list("1,2020-01-01,2020-01-31,,,5.77,-50.00,0.00,550.00,-600.00,yes\n")
+    expect_list("--estimate", ["1,2020-01-01,2020-01-31,,,5.77,-50.00,0.00,550.00,-600.00,yes"])
   })
 }
 
@@ -276,7 +286,7 @@ test "large payments are accepted if nothing was made or lost, or they offset" w
       "2020-01-01,1000,,\n2020-01-16,,1000,\n2020-01-31,2000,,\n"
         + "2020-02-15,,900,800\n2020-03-01,1895,,\n"
     )
-    expect_estimate_list("1,2020-01-31,2020-03-01,,,10.00,-205.00,900.00,800.00,-105.00,yes\n")
+    expect_list("--estimate", ["1,2020-01-31,2020-03-01,,,10.00,-205.00,900.00,800.00,-105.00,yes"])
   })
 }
 
@@ -296,7 +306,7 @@ test "every row of the list says yes just when the chart has its note on estimat
 test "a list with no episodes still has the estimated column" with scenarios {
   with_tool(() => {
     write_ledger("2020-01-01,1000,,\n2020-01-11,,,150\n2020-01-31,900,,\n")
-    expect_estimate_list("")
+    expect_list("--estimate", [])
   })
 }
 
@@ -350,7 +360,7 @@ test "a note may still run over several lines" with scenarios {
         + "2020-03-31, after the audit,\nfor fees, tax, rent, interest, and costs\"\n"
         + "2020-03-31,710,,100,\n",
     )
-    expect_episodes("", ["1,2020-02-29,2020-03-31,,,10.00,-90.00,0.00,100.00,-190.00"])
+    expect_list("", ["1,2020-02-29,2020-03-31,,,10.00,-90.00,0.00,100.00,-190.00"])
   })
 }
 
@@ -392,15 +402,10 @@ const scheme_rows = """
 
   """
 
-fn expect_episodes(options: Str, rows: [Str]) {
-  expect run_command("fund.csv {options} --list")
-    == CommandResult { stdout: "{listed.lines()[0]}\n{rows.join("\n")}\n" }
-}
-
 test "an episode that's under water at the opening keeps its whole figures" with scenarios {
   with_tool(() => {
     write_ledger(scheme_rows)
-    expect_episodes("--from 2019-04-01", [
+    expect_list("--from 2019-04-01", [
       "1,2018-03-31,2018-09-30,2020-03-31,731,25.00,-250.00,0.00,50.00,-300.00",
       "2,2020-03-31,2020-09-30,,,10.00,-90.00,0.00,50.00,-140.00",
     ])
@@ -410,7 +415,7 @@ test "an episode that's under water at the opening keeps its whole figures" with
 test "an episode that ends at the opening is left out" with scenarios {
   with_tool(() => {
     write_ledger("{scheme_rows}2020-10-25,,,50\n")
-    expect_episodes("--from 2018-03-31 --to 2020-03-30", [
+    expect_list("--from 2018-03-31 --to 2020-03-30", [
       "1,2018-03-31,2018-09-30,,,25.00,-250.00,0.00,50.00,-300.00",
     ])
   })
@@ -419,7 +424,7 @@ test "an episode that ends at the opening is left out" with scenarios {
 test "a recovery after the close isn't known, and a later payment needs no value" with scenarios {
   with_tool(() => {
     write_ledger("{scheme_rows}2020-10-25,,,50\n")
-    expect_episodes("--to 2020-03-30", [
+    expect_list("--to 2020-03-30", [
       "1,2018-03-31,2018-09-30,,,25.00,-250.00,0.00,50.00,-300.00",
       "2,2017-03-31,2017-09-30,2018-03-31,365,5.00,-50.00,0.00,0.00,-50.00",
     ])
@@ -468,15 +473,6 @@ test "an impossible date is refused" with scenarios {
   })
 }
 
-const years_heading = "year,from,to,opening_value,investments,contributions,payouts,closing_value,"
-  + "return_percent,benchmark_percent,depth_percent,gain_needed_percent"
-
-fn expect_years(options: Str, rows: [Str]) {
-  last_column = if options.contains("--estimate") { ",estimated" } else { "" }
-  expect run_command("fund.csv {options} --list")
-    == CommandResult { stdout: "{years_heading}{last_column}\n{rows.join("\n")}\n" }
-}
-
 const scheme_levels = """
   date,level
   2017-03-31,100
@@ -492,7 +488,7 @@ test "a year has the benchmark's return if both of its levels are fresh" with sc
   with_tool(() => {
     write_ledger(scheme_rows)
     write_file("index.csv", scheme_levels)
-    expect_years("-b index.csv --years 03-31", [
+    expect_list("-b index.csv --years 03-31", [
       "2018,2017-03-31,2018-03-31,1000.00,100.00,0.00,100.00,1000.00,10.00,8.00,0.00,0.00",
       "2019,2018-03-31,2019-03-29,1000.00,-110.00,30.00,120.00,800.00,-10.00,-5.00,10.00,11.11",
       "2020,2019-03-29,2020-03-31,800.00,200.00,20.00,120.00,900.00,26.00,20.00,0.00,0.00",
@@ -509,7 +505,7 @@ test "equal returns read alike, and so do a loss and the depth that it leaves" w
       "index.csv",
       "date,level\n2019-12-31,200.00\n2020-12-31,204.69\n2021-12-31,202.6328655\n",
     )
-    expect_years("-b index.csv --years 12-31", [
+    expect_list("-b index.csv --years 12-31", [
       "2020,2019-12-31,2020-12-31,2000000.00,46900.00,0.00,46900.00,2000000.00,2.35,2.35,0.00,0.00",
       "2021,2020-12-31,2021-12-31,2000000.00,-20100.00,0.00,0.00,1979900.00,-1.01,-1.01,1.01,1.02",
       "total,2019-12-31,2021-12-31,2000000.00,26800.00,0.00,46900.00,1979900.00,1.32,1.32,1.01,1.02",
@@ -520,7 +516,7 @@ test "equal returns read alike, and so do a loss and the depth that it leaves" w
 test "the years cover just the period, and their depths are from an earlier peak" with scenarios {
   with_tool(() => {
     write_ledger(scheme_rows)
-    expect_years("--from 2018-12-31 --to 2019-12-31 --years 03-31", [
+    expect_list("--from 2018-12-31 --to 2019-12-31 --years 03-31", [
       "2019,2018-09-30,2019-03-29,700.00,140.00,30.00,70.00,800.00,20.00,,10.00,11.11",
       "2020,2019-03-29,2019-09-30,800.00,40.00,0.00,40.00,800.00,5.00,,5.50,5.82",
       "total,2018-09-30,2019-09-30,700.00,180.00,30.00,110.00,800.00,26.00,,5.50,5.82",
@@ -534,7 +530,7 @@ test "a fund that shrank on pensions alone has figures for each year that's valu
       "2019-02-28,1000,,10\n2019-08-25,,,60\n2020-02-29,940,,\n2020-03-01,900,,40\n"
         + "2023-02-28,760,20,160\n"
     )
-    expect_years("--estimate --years 02-29", [
+    expect_list("--estimate --years 02-29", [
       "2020,2019-02-28,2020-02-29,1000.00,0.00,0.00,60.00,940.00,0.00,,0.00,0.00,yes",
       "2021,2020-02-29,2020-03-01,940.00,0.00,0.00,40.00,900.00,0.00,,0.00,0.00,yes",
       "2023,2020-03-01,2023-02-28,900.00,0.00,20.00,160.00,760.00,0.00,,0.00,0.00,yes",
@@ -549,7 +545,7 @@ test "after a total loss a year has its own return, and no gain would be enough"
       "2019-12-31,100000,,\n2020-12-31,99999,,\n2021-06-30,0,,\n2021-12-31,500,500,\n"
         + "2022-12-31,540,,10\n"
     )
-    expect_years("--from 2000-01-01 --years 12-31", [
+    expect_list("--from 2000-01-01 --years 12-31", [
       "2020,2019-12-31,2020-12-31,100000.00,-1.00,0.00,0.00,99999.00,0.00,,0.00,0.00",
       "2021,2020-12-31,2021-12-31,99999.00,-99999.00,500.00,0.00,500.00,-100.00,,100.00,",
       "2022,2021-12-31,2022-12-31,500.00,50.00,0.00,10.00,540.00,10.00,,100.00,",
@@ -617,7 +613,7 @@ const uneven_rows = """
 test "the episodes are listed in thousands" with scenarios {
   with_tool(() => {
     write_ledger(uneven_rows)
-    expect_episodes("--thousands", [
+    expect_list("--thousands", [
       "1,2018-03-31,2018-09-30,2020-03-31,731,25.00,-250,0,50,-300",
       "2,2020-03-31,2020-09-30,,,9.99,-90,0,50,-140",
     ])
@@ -632,7 +628,7 @@ test "thousands have no separators or -0, and the smallest episode is kept" with
       "2020-01-31,4200000200.00,,\n2020-02-29,4200000100.00,,\n2020-03-31,4200000200.00,,\n"
         + "2020-04-30,2932000100.00,10000100.00,18000100.00\n"
     )
-    expect_episodes("--thousands", [
+    expect_list("--thousands", [
       "1,2020-03-31,2020-04-30,,,30.00,-1260000,10000,18000,-1268000",
       "2,2020-01-31,2020-02-29,2020-03-31,60,0.00,0,0,0,0",
     ])
@@ -642,7 +638,7 @@ test "thousands have no separators or -0, and the smallest episode is kept" with
 test "a fall in thousands is fully accounted for" with scenarios {
   with_tool(() => {
     write_ledger("2020-01-31,100000,,\n2020-02-29,69300,,20300\n")
-    expect_episodes("--thousands", ["1,2020-01-31,2020-02-29,,,10.40,-11,0,20,-31"])
+    expect_list("--thousands", ["1,2020-01-31,2020-02-29,,,10.40,-11,0,20,-31"])
   })
 }
 
@@ -659,7 +655,7 @@ test "--thousands is refused without --list" with scenarios {
 test "the years are listed in thousands" with scenarios {
   with_tool(() => {
     write_ledger(uneven_rows)
-    expect_years("--years 03-31 --thousands", [
+    expect_list("--years 03-31 --thousands", [
       "2019,2018-03-31,2019-03-31,1000,-110,30,120,800,-10.01,,10.01,11.12",
       "2020,2019-03-31,2020-03-31,800,200,20,120,900,24.95,,0.00,0.00",
       "2021,2020-03-31,2020-09-30,900,-90,0,50,760,-9.99,,9.99,11.10",
@@ -667,7 +663,7 @@ test "the years are listed in thousands" with scenarios {
     ])
 
     write_file("index.csv", "date,level\n2019-03-31,100\n2020-03-31,120\n")
-    expect_years("-b index.csv --from 2019-03-31 --to 2020-03-31 --years 03-31 --thousands", [
+    expect_list("-b index.csv --from 2019-03-31 --to 2020-03-31 --years 03-31 --thousands", [
       "2020,2019-03-31,2020-03-31,800,200,20,120,900,24.95,20.00,0.00,0.00",
       "total,2019-03-31,2020-03-31,800,200,20,120,900,24.95,20.00,0.00,0.00",
     ])
@@ -677,7 +673,7 @@ test "the years are listed in thousands" with scenarios {
 test "a value's half thousand goes up" with scenarios {
   with_tool(() => {
     write_ledger("2019-12-31,2500.00,,\n2020-06-25,,,1000.00\n2020-12-31,1500.00,,\n")
-    expect_years("--estimate --years 12-31 --thousands", [
+    expect_list("--estimate --years 12-31 --thousands", [
       "2020,2019-12-31,2020-12-31,3,0,0,1,2,0.00,,0.00,0.00,yes",
       "total,2019-12-31,2020-12-31,3,0,0,1,2,0.00,,0.00,0.00,yes",
     ])
@@ -687,7 +683,7 @@ test "a value's half thousand goes up" with scenarios {
 test "rounding doesn't turn payments into a gain or a loss" with scenarios {
   with_tool(() => {
     write_ledger("2019-12-31,100600,,\n2020-12-31,90400,,10200\n2021-12-31,95600,5200,\n")
-    expect_years("--years 12-31 --thousands", [
+    expect_list("--years 12-31 --thousands", [
       "2020,2019-12-31,2020-12-31,101,0,0,11,90,0.00,,0.00,0.00",
       "2021,2020-12-31,2021-12-31,90,0,6,0,96,0.00,,0.00,0.00",
       "total,2019-12-31,2021-12-31,101,0,6,11,96,0.00,,0.00,0.00",
