@@ -1,11 +1,9 @@
-import ./fund { Fund }
+import ./fund
 import ./history { History }
-import ./ledger
-import ./samples { daily_fund, date }
+import ./ledger { Money }
+import ./samples { daily_fund, date, history_of, january }
 import ./track
 import ./wording
-
-fn january(day: Int) -> Date { date("2020-01-{day.zero_pad(2)}") }
 
 // The levels are for the days from 1 January 2020, with 0 for a day that has no quote.
 fn daily(levels: [Int]) -> Text {
@@ -138,8 +136,7 @@ test "its depth is the worst within the episode, whatever comes before or after"
   expect found.track.samples.all(sample => sample.depth <= found.track.depth)
 }
 
-fn expect_same_tracks(holder: Fund, levels_text: Str) {
-  history = History(holder)
+fn expect_same_tracks(history: History, levels_text: Str) {
   benchmark = read(levels_text, history.fund.valuations)
   for episode in history.drawdowns.episodes {
     (start, low, end) = (episode.peak, episode.low, history.end(episode))
@@ -151,7 +148,7 @@ fn expect_same_tracks(holder: Fund, levels_text: Str) {
 test "a fund that holds the benchmark has the same tracks" (rest: Levels) {
   var levels: List<Int> = [3, 2]
   for level in rest { levels.push(level) }
-  expect_same_tracks(daily_fund(levels.map(level => "{level},,")), daily(levels))
+  expect_same_tracks(history_of(levels.map(level => Money(level))), daily(levels))
 }
 
 // The fund is valued every third day, at a level that was quoted up to two days before.
@@ -170,7 +167,7 @@ test "it has them however long before each valuation the benchmark is quoted" (
     levels += List.filled_by(3, at => if at == 2 - lag { Int(level) } else { 0 })
   }
 
-  expect_same_tracks(daily_fund(rows), daily(levels))
+  expect_same_tracks(History(daily_fund(rows)), daily(levels))
 }
 
 fn weekday_before(day: Date) -> Date {
@@ -201,7 +198,7 @@ test "it has them if it's valued on last working days, and quoted at the months'
     levels_text.add("{month_end},{level}\n")
   }
 
-  expect_same_tracks(fund.from_days(ledger.read(ledger_text)), levels_text)
+  expect_same_tracks(History(fund.from_days(ledger.read(ledger_text))), levels_text)
 }
 
 // The day in January whose level each valuation should use, if any.

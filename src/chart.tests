@@ -1,9 +1,8 @@
+import ./ledger { Money }
 import ./market { Close, Closes, Market }
 import ./picture
 import ./ranking
-import ./samples { daily_fund }
-
-fn history_of(values: [Int]) -> History { History(daily_fund(values.map(value => "{value},,"))) }
+import ./samples { history_of }
 
 test "the summary says where the fund stands now" {
   dates = "1 Jan 2020 to 3 Jan 2020"
@@ -45,8 +44,8 @@ test "any fund is drawn, with a recovery time for just the labeled episodes that
   rest: List<Value>,
   count: worst.Count,
 ) {
-  var values: List<Int> = [5, 5]
-  for value in rest { values.push(value) }
+  var values: List<Money> = [5, 5]
+  for value in rest { values.push(Money(value)) }
   history = history_of(values)
   picture = render("", history, none, count)
   labeled = ranking.worst_first(history)
@@ -71,7 +70,7 @@ test "so is one whose worst episodes are crowded together" {
 }
 
 test "so is one with several valuations to a pixel, and a long title" {
-  values = List.filled_by(2100, at => 100 + at / 3 - at % 3)
+  values = List.filled_by(2100, at => Money(100 + at / 3 - at % 3))
   picture.expect_legible(render("A long title ".repeat(12), history_of(values), none, 3))
 }
 

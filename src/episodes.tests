@@ -1,17 +1,13 @@
 import ./market { Close, Closes, Market }
-import ./samples { daily_fund }
-
-fn of_values(values: [Int]) -> Drawdowns {
-  find(daily_fund(values.map(value => "{value},,")).growths)
-}
+import ./samples { daily_fund, history_of }
 
 test "a fund that never falls has no episodes" {
-  expect of_values([5, 5, 6])
+  expect history_of([5, 5, 6]).drawdowns
     == Drawdowns { depths: [0.0, 0.0, 0.0], peaks: [0, 1, 2], episodes: [] }
 }
 
 test "an episode starts on the last date at the peak, and its low is the first of equal lows" {
-  expect of_values([100, 100, 50, 75, 50, 101]) == Drawdowns {
+  expect history_of([100, 100, 50, 75, 50, 101]).drawdowns == Drawdowns {
     depths: [0.0, 0.0, 0.5, 0.25, 0.5, 0.0],
     peaks: [0, 1, 1, 1, 1, 5],
     episodes: [Episode { peak: 1, low: 2, recovery: 5, depth: 0.5 }],
@@ -19,23 +15,25 @@ test "an episode starts on the last date at the peak, and its low is the first o
 }
 
 test "the date that ends one episode can start the next" {
-  expect of_values([4, 3, 4, 2]).episodes == [
+  expect history_of([4, 3, 4, 2]).drawdowns.episodes == [
     Episode { peak: 0, low: 1, recovery: 2, depth: 0.25 },
     Episode { peak: 2, low: 3, recovery: none, depth: 0.5 },
   ]
 }
 
 // In floats, 1/49 * 49 is less than 1.
-test "exactly level is a recovery" { expect of_values([49, 1, 49]).episodes[0].recovery == 2 }
+test "exactly level is a recovery" {
+  expect history_of([49, 1, 49]).drawdowns.episodes[0].recovery == 2
+}
 
 test "a penny short isn't a recovery, however large the fund" {
-  fund = daily_fund(["10000000000000000,,", "7,,", "9999999999999999.99,,"])
-  expect find(fund.growths).episodes[0].recovery is none
+  history = history_of([10_000_000_000_000_000, 7, 9_999_999_999_999_999.99])
+  expect history.drawdowns.episodes[0].recovery is none
 }
 
 test "a penny lower is a new low, however large the fund" {
-  fund = daily_fund(["10000000000000000,,", "5000000000000000,,", "4999999999999999.99,,"])
-  expect find(fund.growths).episodes[0].low == 2
+  history = history_of([10_000_000_000_000_000, 5_000_000_000_000_000, 4_999_999_999_999_999.99])
+  expect history.drawdowns.episodes[0].low == 2
 }
 
 test "new money doesn't recover a total loss" {

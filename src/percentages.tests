@@ -2,11 +2,10 @@
 // compared with one that's worked out in whole numbers.
 import ./benchmark
 import ./chart
-import ./history { History }
 import ./ledger { Money }
 import ./listing
 import ./picture
-import ./samples { daily_fund }
+import ./samples { history_of }
 import ./years { YearEnd }
 
 // In cents. It's so large that a float can't tell a cent more or less.
@@ -41,7 +40,7 @@ fn signed(cents: Int, places: Size, minus: Str) -> Text {
 }
 
 fn expect_percentages(change: Int, notation: Notation) {
-  history = History(daily_fund([start, start + change].map(cents => "{Money.units(cents)},,")))
+  history = history_of([Money.units(start), Money.units(start + change)])
   levels = "date,level\n2020-01-01,{notation.level(start)}\n"
     + "2020-01-02,{notation.level(start + change)}\n"
   supplied = benchmark.read(levels, history.fund.valuations)

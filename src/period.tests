@@ -1,10 +1,8 @@
 import ./history { History }
 import ./market { Close, Closes, Market }
-import ./samples { daily_ledger, date }
+import ./samples { daily_ledger, january }
 import ./sheet { Mistake }
 import ./fund
-
-fn january(day: Int) -> Date { date("2020-01-{day.zero_pad(2)}") }
 
 // The 1st, the 3rd and the 5th have values, and money moves every day.
 fn sample() -> Text { daily_ledger(["9,1,", ",1,", "9,1,", ",1,", "9,1,", ",1,"]) }

@@ -1,18 +1,16 @@
+import ./ledger { Money }
 import ./market { Close, Market }
-import ./samples { daily_fund }
-
-fn ranked_peaks(values: Str) -> List<Size> {
-  history = History(daily_fund(values.words().map(value => "{value},,")))
-  worst_first(history).map(episode => episode.peak)
-}
+import ./samples { history_of }
 
 test "the deepest ranks first, and the earlier of two as deep" {
-  expect ranked_peaks("10 9 10 7 20 14 20 1") == [6, 2, 4, 0]
+  history = history_of([10, 9, 10, 7, 20, 14, 20, 1])
+  expect worst_first(history).map(episode => episode.peak) == [6, 2, 4, 0]
 }
 
 test "a penny deeper ranks higher, however large the fund" {
-  top = "10000000000000000"
-  expect ranked_peaks("{top} 5000000000000000 {top} 4999999999999999.99") == [2, 0]
+  top: Money = 10_000_000_000_000_000
+  history = history_of([top, 5_000_000_000_000_000, top, 4_999_999_999_999_999.99])
+  expect worst_first(history).map(episode => episode.peak) == [2, 0]
 }
 
 test "whatever is paid in or out, the ranks are the market's" (

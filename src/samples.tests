@@ -1,9 +1,12 @@
 // Helpers that several modules' tests share.
 import time { Date }
 import ./fund { Fund }
-import ./ledger
+import ./history { History }
+import ./ledger { Money }
 
 pub fn date(text: Str) -> Date { Date.parse(text) else panic("a test's date is valid") }
+
+pub fn january(day: Int) -> Date { date("2020-01-{day.zero_pad(2)}") }
 
 // Each row is "value,contribution,payout". They're dated a day apart, from 1 January 2020.
 pub fn daily_ledger(rows: [Text]) -> Text {
@@ -18,4 +21,9 @@ pub fn daily_ledger(rows: [Text]) -> Text {
 
 pub fn daily_fund(rows: [Text], may_estimate: Bool = false) -> Fund {
   fund.from_days(ledger.read(daily_ledger(rows)), may_estimate)
+}
+
+// A fund that has these values on those days, and no payments.
+pub fn history_of(values: [Money]) -> History {
+  History(daily_fund(values.map(value => "{value},,")))
 }

@@ -1,7 +1,7 @@
-import ./samples { daily_fund }
+import ./samples { history_of }
 
 test "each track starts at day 0, and stops at its recovery or at the last valuation" {
-  history = History(daily_fund(["1,,", "4,,", "3,,", "8,,", "4,,"]))
+  history = history_of([1, 4, 3, 8, 4])
   start = Sample { days: 0, depth: 0.0 }
   expect history.drawdowns.episodes.map(episode => of_fund(history, episode)) == [
     Track {
