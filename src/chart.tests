@@ -22,20 +22,13 @@ test "a title can't add markup" {
   expect render("A & <b>", history_of([1, 1]), none, 3).contains(">A &amp; &lt;b&gt;</text>")
 }
 
-// The x and y of each point in the first polygon of this color.
-fn outline(picture: Str, color: Str) -> List<Text> {
-  polygon = picture.lines()
-      .first_where(line => line.contains("fill=\"{color}\" fill-opacity=\"0.85\""))
-    else panic("the area is drawn")
-  points = polygon.split('"').get(1) else panic("it has points")
-  points.words().map(point => "{point}")
-}
-
 test "an episode's area hangs from the waterline to its depth, between its dates" {
-  // The plot is 980 wide from x = 76, and 300 high from y = 118, which here is 50%.
-  picture = render("", history_of([8, 8, 4, 6, 9]), none, 1)
-  expect outline(picture, "#c0392b")
-    == ["321.0,118.0", "566.0,418.0", "811.0,268.0", "1056.0,118.0", "1056.0,118.0", "321.0,118.0"]
+  // On the page, the plot is 980 wide from x = 76, and 300 high from y = 210, which here is 50%.
+  page = render("", history_of([8, 8, 4, 6, 9]), none, 1)
+  polygons = picture.panel(page, "Depth below the last peak").all("polygon")
+  area = picture.only(polygons.filter(each => each.fill == "#c0392b" and each.opacity == 0.85))
+  expect area.spots.map(spot => "{spot.x},{spot.y}").join(" ")
+    == "321,210 566,510 811,360 1056,210 1056,210 321,210"
 }
 
 type Value = Int where 1 <= it <= 9

@@ -1,4 +1,5 @@
 import ./chart
+import ./grid
 import ./market { Close, Closes, Market }
 import ./picture
 import ./samples { daily_fund }
@@ -19,34 +20,32 @@ test "all the rows share a unit" {
   expect page.count(">−81.000m<") == 2 and page.count(">−4.500m<") == 2
 }
 
-// Reads each cell of the drawn table by the heading that stands over it.
 fn expect_drawn(model: Market, count: worst.Count) {
   page = chart.render("", model.history(), none, count)
   panel = picture.panel(page, "What moved the value, from each peak to its low")
-  expect panel.marks.count(mark => mark.words.starts_with("#")) == model.worst(count).size
   scale = wording.scale_for(model.worst(count).flat_map(episode => model.fall(episode).amounts()))
+  var expected = List<Text>()
   for at, episode in model.worst(count) {
-    rank = panel.text("#{at + 1}")
-    expect rank.fill == picture.panel(page, "Depth below the last peak").text("#{at + 1}: ").fill
-    cells = panel.row(rank)[1..].map(cell => {
-      column = panel.all("text").filter(text => text.spot().x == cell.spot().x)
-      heading = column.min_by(text => text.spot().y) else panic("the cell is in it")
-      "{heading.words}: {cell.words}"
-    })
+    rank = "#{at + 1}"
+    label = picture.panel(page, "Depth below the last peak").text("{rank}: ")
+    expect panel.text(rank).fill == label.fill
 
     fall = model.fall(episode)
     regained = episode.recovery.map(recovery => wording.date(model.date(recovery))) else "not yet"
-    expect cells == [
-      "Peak: {wording.date(model.date(episode.peak))}",
-      "Low: {wording.date(model.date(episode.low))}",
-      "Peak regained: {regained}",
-      "Depth: {market.depth_words(episode.depth)}",
-      "Investments: {scale.change(fall.investments)}",
-      "Pensions paid: {scale.change(-fall.payouts)}",
-      "Contributions: {scale.change(fall.contributions)}",
-      "Change in value: {scale.change(fall.change)}",
-    ]
+    expected.push(
+      ": {rank}, "  // The rank's heading is blank.
+        + "Peak: {wording.date(model.date(episode.peak))}, "
+        + "Low: {wording.date(model.date(episode.low))}, "
+        + "Peak regained: {regained}, "
+        + "Depth: {market.depth_words(episode.depth)}, "
+        + "Investments: {scale.change(fall.investments)}, "
+        + "Pensions paid: {scale.change(-fall.payouts)}, "
+        + "Contributions: {scale.change(fall.contributions)}, "
+        + "Change in value: {scale.change(fall.change)}"
+    )
   }
+
+  expect grid.of_falls(page).labeled() == expected
 }
 
 test "each of the sample's figures is under its own heading" {

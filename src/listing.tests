@@ -1,3 +1,4 @@
+import ./grid { Grid }
 import ./market { Close, Closes, Market }
 import ./samples { date }
 
@@ -66,12 +67,9 @@ test "a valuation on the year's last day is in that year" {
   expect_years_listed(model, end.month, end.day)
 }
 
-// Leaves out the columns from `from` up to `to`.
-fn without_money(list: Str, from: Int, to: Int) -> List<Text> {
-  list.lines().map(line => {
-    cells = line.split(',').list()
-    "{cells[..from].join(",")},{cells[to..].join(",")}"
-  })
+fn without_money(list: Str) -> Grid {
+  values = ["opening_value", "closing_value", "change_in_value"]
+  grid.of_list(list).without(values + ["investments", "contributions", "payouts"])
 }
 
 test "thousands change nothing but the money" (
@@ -83,9 +81,9 @@ test "thousands change nothing but the money" (
   end = YearEnd { month: 3, day: 31 }
   for model in Market(first, second, rest).periods() {
     history = model.history()
-    expect without_money(render(history, may_estimate, true), 6, 10)
-      == without_money(render(history, may_estimate, false), 6, 10)
-    expect without_money(render_years(history, none, end, may_estimate, true), 3, 8)
-      == without_money(render_years(history, none, end, may_estimate, false), 3, 8)
+    expect without_money(render(history, may_estimate, true))
+      == without_money(render(history, may_estimate, false))
+    expect without_money(render_years(history, none, end, may_estimate, true))
+      == without_money(render_years(history, none, end, may_estimate, false))
   }
 }

@@ -2,6 +2,7 @@
 import server/scenarios {
   CommandResult, check_all_or_nothing, read_file, run_command, start_command, write_file,
 }
+import ./grid
 import ./picture { Mark }
 
 // February's fall is all pensions. April's contribution restores the value, but not the index.
@@ -578,16 +579,12 @@ test "the chart covers the period, and has its years" with scenarios {
     expect picture.is_near(start.x, scales.x(picture.read_date("29 Mar 2019")))
     expect picture.is_near(start.y, scales.y(0.1))
 
-    by_year = picture.panel(page, "Scheme year by scheme year")
-    rows = ["Year", "2020", "2021", "Total"].map(name => {
-      by_year.row(by_year.text(name))[8..].map(cell => cell.words).join("|")
-    })
-
-    expect rows == [
-      "Return|Benchmark|Depth|Gain needed",
-      "26.0%|20.0%|0.0%|0.0%",
-      "−10.0%|no data|−10.0%|11.1%",
-      "13.4%|no data|−10.0%|11.1%",
+    by_year = grid.of_years(page)
+    expect by_year.headings.join("|").ends_with("|Closing value|Return|Benchmark|Depth|Gain needed")
+    expect by_year.under(["Year", "Return", "Benchmark", "Depth", "Gain needed"]) == [
+      "2020|26.0%|20.0%|0.0%|0.0%",
+      "2021|−10.0%|no data|−10.0%|11.1%",
+      "Total|13.4%|no data|−10.0%|11.1%",
     ]
   })
 }
@@ -595,10 +592,11 @@ test "the chart covers the period, and has its years" with scenarios {
 test "the chart's table keeps payments that are small beside the fund" with scenarios {
   with_tool(() => {
     write_ledger("2019-03-31,12000000,,\n2020-03-31,12300000,40000,149000\n")
-    by_year =
-      picture.panel(run_command("fund.csv --years 03-31").stdout, "Scheme year by scheme year")
-    expect by_year.row(by_year.text(each("2020", "Total")))[3..8].map(cell => cell.words)
-      == ["12.000m", "+0.409m", "+0.040m", "−0.149m", "12.300m"]
+    by_year = grid.of_years(run_command("fund.csv --years 03-31").stdout)
+    amounts = "12.000m|+0.409m|+0.040m|−0.149m|12.300m"
+    expect by_year.under([
+      "Year", "Opening value", "Investments", "Contributions", "Pensions paid", "Closing value",
+    ]) == ["2020|{amounts}", "Total|{amounts}"]
   })
 }
 

@@ -2,9 +2,9 @@
 // compared with one that's worked out in whole numbers.
 import ./benchmark
 import ./chart
+import ./grid
 import ./ledger { Money }
 import ./listing
-import ./picture
 import ./samples { history_of }
 import ./years { YearEnd }
 
@@ -46,9 +46,9 @@ fn expect_percentages(change: Int, notation: Notation) {
   supplied = benchmark.read(levels, history.fund.valuations)
   year_end = YearEnd { month: 12, day: 31 }
   lost = max(-change, 0)
-  total = listing.render_years(history, supplied, year_end, false, false).lines()[2]
-  expect total.split(',').list()[8..11].join(" ")
-    == "{signed(change, 2, "-")} {signed(change, 2, "-")} {rounded(lost, 2)}"
+  by_year = grid.of_list(listing.render_years(history, supplied, year_end, false, false))
+  expect by_year.under(["year", "return_percent", "benchmark_percent", "depth_percent"]).last()
+    == "total|{signed(change, 2, "-")}|{signed(change, 2, "-")}|{rounded(lost, 2)}"
 
   page = chart.render("", history, supplied, 1, year_end)
   depth = if lost == 0 {
@@ -59,16 +59,15 @@ fn expect_percentages(change: Int, notation: Notation) {
     "−{rounded(lost, 1)}%"
   }
 
-  by_year = picture.panel(page, "Scheme year by scheme year")
-  expect by_year.row(by_year.text("Total"))[8..11].map(cell => cell.words).join(" ")
-    == "{signed(change, 1, "−")}% {signed(change, 1, "−")}% {depth}"
+  expect grid.of_years(page).under(["Year", "Return", "Benchmark", "Depth"]).last()
+    == "Total|{signed(change, 1, "−")}%|{signed(change, 1, "−")}%|{depth}"
   if lost == 0 { return }
 
-  expect listing.render(history, false, false).lines()[1].split(',').get(5) == rounded(lost, 2)
+  by_episode = grid.of_list(listing.render(history, false, false))
+  expect by_episode.under(["depth_percent"]) == [rounded(lost, 2)]
   expect page.contains("unfinished, at {depth} from") and page.contains(">#1: {depth}<")
   expect page.contains(">Fund: {depth}, ") and page.contains(">Benchmark: {depth}, ")
-  falls = picture.panel(page, "What moved the value, from each peak to its low")
-  expect falls.row(falls.text("#1"))[4].words == depth
+  expect grid.of_falls(page).under(["Depth"]) == [depth]
 }
 
 type Tenths = Int where -1000 <= it <= 1000

@@ -1,23 +1,12 @@
 import ./chart
+import ./grid
 import ./market { Close, Closes, Market }
 import ./picture
 import ./samples { daily_fund }
 
-// Reads each row of the drawn table, with each cell named by the heading that stands over it.
 fn read_rows(page: Str) -> List<Text> {
   picture.expect_legible(page)
-  panel = picture.panel(page, "Scheme year by scheme year")
-  headings = panel.row(panel.text("Year"))
-  names = panel.all("text")
-    .filter(text => text.spot().x == headings[0].spot().x and text.spot().y > headings[0].spot().y)
-  names.map(name => {
-    cells = panel.row(name).map(cell => {
-      heading = picture.only(headings.filter(each => each.spot().x == cell.spot().x))
-      "{heading.words}: {cell.words}"
-    })
-
-    cells.join(", ")
-  })
+  grid.of_years(page).labeled()
 }
 
 fn percent_change(from: Int, to: Int) -> Text {
