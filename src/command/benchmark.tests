@@ -84,6 +84,18 @@ test "the benchmark isn't charged with a crash after the fund's recovery" with s
   })
 }
 
+test "the level that the fund's recovery uses counts, though it's dated just after" with scenarios {
+  with_tool(() => {
+    page = chart_beside(
+      "2020-01-31,1000,,\n2020-02-14,950,,\n2020-02-28,1000,,\n2020-03-31,1010,,\n",
+      "2020-01-31,100\n2020-02-29,90\n2020-03-31,100\n",
+    )
+
+    expect key_for(page, 1)
+      == ["Fund: −5.0%, recovered in 28 days", "Benchmark: −10.0%, recovered in 2 months"]
+  })
+}
+
 test "a benchmark with no level near the fund's low has no data for that episode" with scenarios {
   with_tool(() => {
     page = chart_beside(

@@ -95,3 +95,15 @@ test "a list with no episodes still has the estimated column" with scenarios {
     expect_list("--estimate", [])
   })
 }
+
+test "the years say no too, if nothing had to be estimated" with scenarios {
+  with_tool(() => {
+    write_ledger("2019-12-31,1000,,\n2020-12-31,850,,50\n2021-12-31,1040,20,\n")
+    write_file("index.csv", "Level,Date\n9.5E+1,2020-12-31\n1e2,2019-12-31\n104.500,2021-12-31\n")
+    expect_list("-b index.csv --estimate --years 12-31", [
+      "2020,2019-12-31,2020-12-31,1000.00,-100.00,0.00,50.00,850.00,-10.00,-5.00,10.00,11.11,no",
+      "2021,2020-12-31,2021-12-31,850.00,170.00,20.00,0.00,1040.00,20.00,10.00,0.00,0.00,no",
+      "total,2019-12-31,2021-12-31,1000.00,70.00,20.00,50.00,1040.00,8.00,4.50,0.00,0.00,no",
+    ])
+  })
+}

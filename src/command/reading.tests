@@ -12,6 +12,18 @@ fn hidden_row(file: Str, line: Int, date: Str) -> CommandResult {
   )
 }
 
+test "a spreadsheet's columns and rows can be in any order" with scenarios {
+  with_tool(() => {
+    write_file(
+      "fund.csv",
+      "Payout,Note,Date,Contribution,Value\r\n30,\"pensions, March\",2021-03-31,,\r\n"
+        + ",,2021-04-30,,1000\r\n7,opening,2021-01-31,1000,1000\r\n,,,,\r\n"
+        + "20,lump sum,2021-03-31,10,810\r\n",
+    )
+    expect_list("", ["1,2021-01-31,2021-03-31,2021-04-30,89,15.00,-150.00,10.00,50.00,-190.00"])
+  })
+}
+
 test "a row that ditto marks would hide is refused, even after the close" with scenarios {
   with_tool(() => {
     write_file(

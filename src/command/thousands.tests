@@ -81,6 +81,21 @@ test "rounding doesn't turn payments into a gain or a loss" with scenarios {
   })
 }
 
+test "a year gives way, to keep the total within a thousand" with scenarios {
+  with_tool(() => {
+    write_ledger(
+      "2019-12-31,500000,,\n2020-12-31,500000,10300,10300\n2021-12-31,500000,10400,10400\n"
+        + "2022-12-31,500000,10300,10300\n"
+    )
+    expect_list("--years 12-31 --thousands", [
+      "2020,2019-12-31,2020-12-31,500,0,10,10,500,0.00,,0.00,0.00",
+      "2021,2020-12-31,2021-12-31,500,0,11,11,500,0.00,,0.00,0.00",
+      "2022,2021-12-31,2022-12-31,500,0,10,10,500,0.00,,0.00,0.00",
+      "total,2019-12-31,2022-12-31,500,0,31,31,500,0.00,,0.00,0.00",
+    ])
+  })
+}
+
 test "--thousands is refused without --list" with scenarios {
   with_tool(() => {
     write_ledger(uneven_rows)
