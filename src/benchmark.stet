@@ -2,7 +2,7 @@
 import big { Integer }
 import time { Date }
 import ./fund { Valuation }
-import ./performance { Share }
+import ./ratio { Ratio }
 import ./sheet { Mistake }
 import ./track { Sample, Track }
 
@@ -17,7 +17,7 @@ const max_days_fresh = 7
 const max_days_old = 35
 
 // A level as it was written, with no rounding.
-type ExactLevel = Share where it.part.sign() > 0 and it.whole.sign() > 0
+type ExactLevel = Ratio where it.part.sign() > 0 and it.whole.sign() > 0
 
 data Quote { line: Int, date: Date, level: ExactLevel }
 
@@ -29,7 +29,7 @@ pub type Benchmark { sightings: List<Sighting> }
 
 // What the benchmark did during an episode, between its quotes on these two dates. `left` is the
 // share of its starting level that was left at its low.
-pub data Comparison { from: Date, to: Date, left: Share, track: Track }
+pub data Comparison { from: Date, to: Date, left: Ratio, track: Track }
 
 // Keeps only one quote for each valuation, and times it by that valuation. A daily benchmark would
 // otherwise show lows and recoveries that a fund valued each month can't.
@@ -95,7 +95,7 @@ fn read_level(text: Str) -> ExactLevel? {
   digits = try Integer.parse_decimal(number.replace(".", ""), number.size)
   power = (try (exponent else "0").to_int()) - decimals.size
   ten = Integer.from_int(10)
-  Share { part: digits.mul(ten.pow(max(power, 0))), whole: ten.pow(max(-power, 0)) }
+  Ratio { part: digits.mul(ten.pow(max(power, 0))), whole: ten.pow(max(-power, 0)) }
 }
 
 // Finds the last sighting on or before the date.
@@ -111,15 +111,15 @@ fn Benchmark.recent(self, date: Date, max_days: Int) -> Size? {
 
 // The return between the levels that the valuations on these two dates use. Returns none unless
 // both are fresh, and they're different quotes.
-pub fn Benchmark.growth(self, start: Date, end: Date) -> Share? {
+pub fn Benchmark.growth(self, start: Date, end: Date) -> Ratio? {
   first = @sightings[try @recent(start, max_days_fresh)]
   last = @sightings[try @recent(end, max_days_fresh)]
-  if first.quoted_on == last.quoted_on { none } else { last.share_of(first) }
+  if first.quoted_on == last.quoted_on { none } else { last.relative_to(first) }
 }
 
 // `left` is the lowest of the levels that the valuations from `start` through `end` use, over the
 // first of them. No later level comes into it.
-spec fn Benchmark.is_worst_between(self, start: Date, end: Date, left: Share) -> Bool {
+spec fn Benchmark.is_worst_between(self, start: Date, end: Date, left: Ratio) -> Bool {
   first = @latest(start) else return false
   closing = @latest(end) else return false
   base = @sightings[first].level
@@ -161,7 +161,7 @@ pub fn Benchmark.compare(self, start: Date, fund_low: Date, end: Date) -> Compar
   Comparison {
     from: base.quoted_on,
     to: seen[last].quoted_on,
-    left: seen[low].share_of(base),
+    left: seen[low].relative_to(base),
     track: Track { samples, depth: seen[low].depth(base), days_to_recover },
   }
 }
@@ -196,14 +196,12 @@ fn Benchmark.line_end(self, first: Size, low: Size, closing: Size) -> Size {
 
 fn Sighting.is_below(self, other: Sighting) -> Bool { @level.compare(other.level) < 0 }
 
-fn Sighting.share_of(self, base: Sighting) -> Share {
-  Share { part: @level.part.mul(base.level.whole), whole: @level.whole.mul(base.level.part) }
-}
+fn Sighting.relative_to(self, base: Sighting) -> Ratio { @level.over(base.level) }
 
 // As in the first panel, anything above the starting level lies on the waterline.
 fn Sighting.depth(self, base: Sighting) -> F64 {
-  share = @share_of(base)
-  if share.is_below_one() { share.shortfall() } else { 0.0 }
+  ratio = @relative_to(base)
+  if ratio.is_below_one() { ratio.shortfall() } else { 0.0 }
 }
 
 pub fn Comparison.has_fall(self) -> Bool { @left.is_below_one() }

@@ -19,7 +19,7 @@ fn valued_on(days: [Int]) -> List<Valuation> {
   days.map(day => Valuation { date: january(day), value: 1, paid_in: 0, paid_out: 0 })
 }
 
-fn exact(level: Str) -> Share { read_level(level) else panic("a test's level is valid") }
+fn exact(level: Str) -> Ratio { read_level(level) else panic("a test's level is valid") }
 
 // The fund is valued every day, and its episode runs from the 2nd to the 5th, with its low on the
 // 3rd.

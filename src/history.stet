@@ -3,7 +3,8 @@ import time { Date }
 import ./episodes { Drawdowns, Episode }
 import ./fund { Bridge, Fund, Valuation }
 import ./ledger { Money }
-import ./performance { Share }
+import ./performance
+import ./ratio { Ratio }
 
 // The period that's reported runs from the valuation at `opening` to the last. The drawdowns are
 // the whole fund's, so that earlier peaks still count.
@@ -125,11 +126,11 @@ pub fn History.date(self, position: Size) -> Date { @fund.valuations[position].d
 pub fn History.value(self, position: Size) -> Money { @fund.valuations[position].value }
 
 // Exactly what's left of the last peak on this date.
-pub fn History.left(self, position: Size) -> Share {
+pub fn History.left(self, position: Size) -> Ratio {
   require position < @fund.valuations.size
-  claim result.measures(@fund.growths, @drawdowns.peaks[position], position)
+  claim performance.measures(result, @fund.growths, @drawdowns.peaks[position], position)
 
-  Share.between(@fund.growths, @drawdowns.peaks[position], position)
+  performance.chain(@fund.growths, @drawdowns.peaks[position], position)
 }
 
 // Counts from the peak.

@@ -4,8 +4,8 @@ import time { Date }
 import ./benchmark { Benchmark }
 import ./history { History }
 import ./ledger { Money }
-import ./performance { Share }
 import ./ranking
+import ./ratio { Ratio }
 import ./thousands
 import ./wording
 import ./years { YearEnd }
@@ -123,4 +123,4 @@ fn money(amount: Money, in_thousands: Bool) -> Text {
   if in_thousands { "{thousands.nearest(amount)}" } else { amount.text() }
 }
 
-fn depth_percent(left: Share) -> Text { wording.percent(left, 2).trim_prefix("-") }
+fn depth_percent(left: Ratio) -> Text { wording.percent(left, 2).trim_prefix("-") }

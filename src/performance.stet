@@ -4,6 +4,7 @@ part performance_lemmas
 
 import big { Integer }
 import ./fund { Growth }
+import ./ratio { Ratio }
 
 // Where the index stood on one date. `peak` is the latest date that it was at its highest so far,
 // which may be this one, and `low` is the first date that it was at its lowest since. `depth` is
@@ -98,10 +99,6 @@ pub proof fn fall_is_a_loss(growths: [Growth], date: Int) {
   claim is_lower(growths, date + 1, date) or is_lower(growths, date + 1, 0)
 }
 
-// An exact fraction, such as the index's share of its last peak. Starting again at each peak keeps
-// the numbers short.
-pub data Share { part: Integer, whole: Integer }
-
 // part / whole is the index on `date` over the index on `peak`.
 spec fn is_share(growths: [Growth], peak: Int, date: Int, part: Int, whole: Int) -> Bool {
   whole > 0
@@ -109,8 +106,8 @@ spec fn is_share(growths: [Growth], peak: Int, date: Int, part: Int, whole: Int)
       == whole * numerator(growths, date) * denominator(growths, peak)
 }
 
-pub spec fn Share.measures(self, growths: [Growth], peak: Int, date: Int) -> Bool {
-  is_share(growths, peak, date, @part.value(), @whole.value())
+pub spec fn measures(ratio: Ratio, growths: [Growth], from: Int, to: Int) -> Bool {
+  is_share(growths, from, to, ratio.part.value(), ratio.whole.value())
 }
 
 // The growths from one date to another, multiplied together, are chained_part / chained_whole.
@@ -133,60 +130,30 @@ pub spec fn chained_whole(growths: [Growth], from: Int, to: Int) -> Int {
   }
 }
 
-pub spec fn Share.chains(self, growths: [Growth], from: Int, to: Int) -> Bool {
-  @part.value() == chained_part(growths, from, to)
-    and @whole.value() == chained_whole(growths, from, to)
+pub spec fn is_chain(ratio: Ratio, growths: [Growth], from: Int, to: Int) -> Bool {
+  ratio.part.value() == chained_part(growths, from, to)
+    and ratio.whole.value() == chained_whole(growths, from, to)
 }
 
-fn Share.one() -> Share {
-  Share { part: Integer.from_int(1), whole: Integer.from_int(1) }
+fn ratio_of(growth: Growth) -> Ratio {
+  Ratio { part: Integer.from_i128(growth.after), whole: Integer.from_i128(growth.before) }
 }
 
-fn Share.times(self, growth: Growth) -> Share {
-  Share {
-    part: @part.mul(Integer.from_i128(growth.after)),
-    whole: @whole.mul(Integer.from_i128(growth.before)),
-  }
-}
+// Multiplies the growths from one date to another. It goes by halves, which for a long stretch is
+// much quicker than one at a time.
+pub fn chain(growths: [Growth], from: Size, to: Size) -> Ratio {
+  proved require from <= to <= growths.size
+  claim result.part.value() * numerator(growths, from) == numerator(growths, to)
+  claim result.whole.value() * denominator(growths, from) == denominator(growths, to)
+  claim measures(result, growths, from, to)
+  claim is_chain(result, growths, from, to)
 
-// Multiplies the growths by halves, which for a long fall is much quicker than one at a time.
-pub fn Share.between(growths: [Growth], peak: Size, date: Size) -> Share {
-  proved require peak <= date <= growths.size
-  claim result.part.value() * numerator(growths, peak) == numerator(growths, date)
-  claim result.whole.value() * denominator(growths, peak) == denominator(growths, date)
-  claim result.measures(growths, peak, date)
-  claim result.chains(growths, peak, date)
+  if to == from { return Ratio.one() }
+  if to == from + 1 { return ratio_of(growths[from]) }
 
-  if date == peak { return Share.one() }
-  if date == peak + 1 {
-    return Share {
-      part: Integer.from_i128(growths[peak].after),
-      whole: Integer.from_i128(growths[peak].before),
-    }
-  }
-
-  middle = (peak + date) / 2
-  proof chains_join(growths, peak, middle, date)
-  first = Share.between(growths, peak, middle)
-  second = Share.between(growths, middle, date)
-  Share { part: first.part.mul(second.part), whole: first.whole.mul(second.whole) }
-}
-
-pub spec fn Share.is_less(self, other: Share) -> Bool {
-  @part.value() * other.whole.value() < other.part.value() * @whole.value()
-}
-
-pub fn Share.compare(self, other: Share) -> Int {
-  claim (result < 0) == @is_less(other) and (result > 0) == other.is_less(self)
-
-  @part.mul(other.whole).compare(other.part.mul(@whole))
-}
-
-pub fn Share.is_below_one(self) -> Bool { @part.compare(@whole) < 0 }
-
-// It's rounded only once, so equal depths are equal floats.
-pub fn Share.shortfall(self) -> F64 {
-  @whole.sub(@part).divide_to_float(@whole) else panic("a share below one is from 0 to 1")
+  middle = (from + to) / 2
+  proof chains_join(growths, from, middle, to)
+  chain(growths, from, middle).times(chain(growths, middle, to))
 }
 
 pub fn standings(growths: [Growth]) -> List<Standing> {
@@ -199,7 +166,9 @@ pub fn standings(growths: [Growth]) -> List<Standing> {
   }
 
   var found: List<Standing> = [Standing { peak: 0, low: 0, depth: 0.0 }]
-  var peak: Size = 0, share = Share.one()
+
+  // The index's share of its last peak. Starting again at each peak keeps the numbers short.
+  var peak: Size = 0, share = Ratio.one()
 
   // The low's part of the same whole. Rounded depths can't tell lows apart that are very close.
   var low: Size = 0, low_part = Integer.from_int(1)
@@ -207,7 +176,7 @@ pub fn standings(growths: [Growth]) -> List<Standing> {
     invariant found.size == at + 1 and found[at].peak == peak and found[at].low == low
 
     // The share is exactly the index over its last peak, so comparing it compares the index.
-    invariant numerator(growths, peak) > 0 and share.measures(growths, peak, at)
+    invariant numerator(growths, peak) > 0 and measures(share, growths, peak, at)
     invariant is_share(growths, peak, low, low_part.value(), share.whole.value())
     invariant every date, standing in found { is_last_peak(growths, standing.peak, date) }
     invariant every date, standing in found {
@@ -216,7 +185,7 @@ pub fn standings(growths: [Growth]) -> List<Standing> {
 
     proof share_follows(growths, peak, at, share.part.value(), share.whole.value())
     proof share_scales(growths, peak, low, low_part.value(), share.whole.value(), growth.before)
-    share = share.times(growth)
+    share = share.times(ratio_of(growth))
     proof parts_compare(
       growths,
       peak,
@@ -255,7 +224,7 @@ pub fn standings(growths: [Growth]) -> List<Standing> {
       }
 
       peak = at + 1
-      share = Share.one()
+      share = Ratio.one()
       low = peak
       low_part = Integer.from_int(1)
       found.push(Standing { peak, low, depth: 0.0 })

@@ -46,15 +46,15 @@ proof fn parts_compare(
 // Two falls' shares are in the same order as the falls in the index.
 pub proof fn falls_compare(
   growths: [Growth],
-  a: Share,
+  a: Ratio,
   peak: Int,
   low: Int,
-  b: Share,
+  b: Ratio,
   other_peak: Int,
   other_low: Int,
 ) {
-  require numerator(growths, peak) > 0, a.measures(growths, peak, low)
-  require numerator(growths, other_peak) > 0, b.measures(growths, other_peak, other_low)
+  require numerator(growths, peak) > 0, measures(a, growths, peak, low)
+  require numerator(growths, other_peak) > 0, measures(b, growths, other_peak, other_low)
   claim a.is_less(b) == falls_further(growths, peak, low, other_peak, other_low)
 
   fractions_compare(

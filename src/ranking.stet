@@ -3,7 +3,8 @@
 import ./episodes { Episode }
 import ./fund { Growth }
 import ./history { History }
-import ./performance { Share, falls_further }
+import ./performance { falls_further }
+import ./ratio { Ratio }
 
 // `a` is deeper than `b`, or as deep and earlier.
 pub spec fn is_worse(growths: [Growth], a: Episode, b: Episode) -> Bool {
@@ -17,12 +18,12 @@ pub spec fn are_ranked(growths: [Growth], ranked: [Episode]) -> Bool {
 }
 
 // The share is what was left of the episode's peak at its low.
-spec fn is_left(growths: [Growth], share: Share, episode: Episode) -> Bool {
+spec fn is_left(growths: [Growth], share: Ratio, episode: Episode) -> Bool {
   performance.numerator(growths, episode.peak) > 0
-    and share.measures(growths, episode.peak, episode.low)
+    and performance.measures(share, growths, episode.peak, episode.low)
 }
 
-proof fn shares_decide(growths: [Growth], a: Episode, left_a: Share, b: Episode, left_b: Share) {
+proof fn shares_decide(growths: [Growth], a: Episode, left_a: Ratio, b: Episode, left_b: Ratio) {
   require is_left(growths, left_a, a), is_left(growths, left_b, b)
   claim is_worse(growths, a, b)
     == (left_a.is_less(left_b) or (not left_b.is_less(left_a) and a.peak < b.peak))
@@ -38,13 +39,13 @@ pub fn worst_first(history: History) -> List<Episode> {
   // The rounded depths give nearly the right order, so most episodes need one exact comparison.
   growths = history.fund.growths
   roughly = history.episodes().sorted_by(episode => -episode.depth)
-  var ranked = List<Episode>(), shares = List<Share>()
+  var ranked = List<Episode>(), shares = List<Ratio>()
   for at, episode in roughly {
     invariant is_permutation(ranked, roughly[..at]) and are_ranked(growths, ranked)
     invariant every i, share in shares { is_left(growths, share, ranked[i]) }
 
     prove episodes.is_episode(growths, episode)
-    left = Share.between(growths, episode.peak, episode.low)
+    left = performance.chain(growths, episode.peak, episode.low)
     var place = ranked.size
     while place > 0 {
       invariant place == ranked.size or is_worse(growths, episode, ranked[place])

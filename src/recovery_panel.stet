@@ -5,8 +5,8 @@ import ./axes
 import ./benchmark { Benchmark, Comparison }
 import ./history { History }
 import ./lanes
-import ./performance { Share }
 import ./plot { Plot }
+import ./ratio { Ratio }
 import ./svg { Block, Font, Pen, Point }
 import ./track { Track }
 import ./wording
@@ -21,7 +21,7 @@ data Course {
   color: Text,
   start: Date,
   fund: Track,
-  left: Share,  // What was left of the fund's peak at its low.
+  left: Ratio,  // What was left of the fund's peak at its low.
   comparison: Comparison?,
 }
 

@@ -2,7 +2,7 @@
 import big { Integer }
 import time { Date }
 import ./ledger { Money }
-import ./performance { Share }
+import ./ratio { Ratio }
 
 const month_names = [
   "Jan", "Feb", "Mar", "Apr", "May", "Jun", "Jul", "Aug", "Sep", "Oct", "Nov", "Dec",
@@ -56,19 +56,19 @@ pub fn Scale.change(self, money: Money) -> Text {
 
 // The depth of a fall that left this share of its peak. It takes no float, since one can't tell
 // which side of a half the fall was on.
-pub fn depth(left: Share) -> Text {
+pub fn depth(left: Ratio) -> Text {
   number = percent(left, 1)
   if number == "0.0" { "under 0.1%" } else { "−{number.trim_prefix("-")}%" }
 }
 
 // The gain or loss in a growth, as a number of percent. It's rounded from the exact fraction, so it
 // can be any size, and it has no sign if it rounds to zero.
-pub fn percent(growth: Share, places: Size) -> Text {
+pub fn percent(growth: Ratio, places: Size) -> Text {
   with_point(rounded_percent(growth, places), places)
 }
 
 // Counts in units of the last decimal place.
-fn rounded_percent(growth: Share, places: Size) -> Integer {
+fn rounded_percent(growth: Ratio, places: Size) -> Integer {
   claim if growth.whole.value() > 0 {
     is_nearest(result.value(), growth.part.value(), growth.whole.value(), big.power(10, places + 2))
   }
@@ -92,7 +92,7 @@ fn with_point(number: Integer, places: Size) -> Text {
 }
 
 // Equal fractions round alike, whatever their parts and wholes.
-pub proof fn equal_shares_round_alike(a: Share, b: Share, places: Size) {
+pub proof fn equal_shares_round_alike(a: Ratio, b: Ratio, places: Size) {
   require a.whole.value() > 0, b.whole.value() > 0, not a.is_less(b), not b.is_less(a)
   claim if rounded_percent(a, places) returns x and rounded_percent(b, places) returns y {
     x.value() == y.value()
@@ -125,7 +125,7 @@ proof fn nearest_scales(rounded: Int, part: Int, whole: Int, scale: Int, factor:
 }
 
 // A return, in a form that's short enough for a table's column.
-pub fn growth(share: Share) -> Text {
+pub fn growth(share: Ratio) -> Text {
   number = percent(share, 1)
   if number.size > "9999.9".size { "over 9999%" } else { "{number.replace("-", "−")}%" }
 }

@@ -68,7 +68,7 @@ test "they are on either side of each limit, and at a half" {
 }
 
 fn depth_after_losing(lost: Int, whole: Int) -> Text {
-  depth(Share { part: Integer.from_int(whole - lost), whole: Integer.from_int(whole) })
+  depth(Ratio { part: Integer.from_int(whole - lost), whole: Integer.from_int(whole) })
 }
 
 test depth_after_losing {
@@ -87,7 +87,7 @@ test "a percentage is rounded once, and never to minus zero" {
     (1_000_000_000_000_000_000, 1, "99999999999999999900.00"),
   )
 
-  expect percent(Share { part: Integer.from_int(part), whole: Integer.from_int(whole) }, 2)
+  expect percent(Ratio { part: Integer.from_int(part), whole: Integer.from_int(whole) }, 2)
     == expected
 }
 

@@ -3,7 +3,8 @@ import time { Date }
 import ./benchmark { Benchmark }
 import ./fund { Bridge, Valuation }
 import ./history { History }
-import ./performance { Share }
+import ./performance
+import ./ratio { Ratio }
 
 // The scheme year's last day. No date of February is after the 29th, so that's its last in any
 // year.
@@ -39,8 +40,8 @@ pub data Row {
   from: Size,
   to: Size,
   amounts: Bridge,
-  growth: Share,  // The row's own returns, chained.
-  left: Share,    // What's left of the last peak on `to`.
+  growth: Ratio,  // The row's own returns, chained.
+  left: Ratio,    // What's left of the last peak on `to`.
 }
 
 // The years are in date order.
@@ -53,8 +54,13 @@ pub spec fn is_measured(history: History, row: Row) -> Bool {
   valuations = history.fund.valuations
   row.from <= row.to < valuations.size
     and row.amounts == fund.bridge(valuations[row.from], valuations[row.to])
-    and row.growth.chains(history.fund.growths, row.from, row.to)
-    and row.left.measures(history.fund.growths, history.drawdowns.peaks[row.to], row.to)
+    and performance.is_chain(row.growth, history.fund.growths, row.from, row.to)
+    and performance.measures(
+      row.left,
+      history.fund.growths,
+      history.drawdowns.peaks[row.to],
+      row.to,
+    )
 }
 
 // Its valuations after `from` are all in the year that it's named by, and the next one isn't.
@@ -138,16 +144,16 @@ fn measure(history: History, year: Int?, from: Size, to: Size) -> Row {
     from,
     to,
     amounts: fund.bridge(history.fund.valuations[from], history.fund.valuations[to]),
-    growth: Share.between(history.fund.growths, from, to),
+    growth: performance.chain(history.fund.growths, from, to),
     left: history.left(to),
   }
 }
 
 // The growth that would regain the peak. There's none after a total loss.
-pub fn Row.gain_needed(self) -> Share? {
-  if @left.part.is_zero() { none } else { Share { part: @left.whole, whole: @left.part } }
+pub fn Row.gain_needed(self) -> Ratio? {
+  if @left.part.is_zero() { none } else { Ratio { part: @left.whole, whole: @left.part } }
 }
 
-pub fn Row.benchmark_growth(self, history: History, supplied: Benchmark?) -> Share? {
+pub fn Row.benchmark_growth(self, history: History, supplied: Benchmark?) -> Ratio? {
   (try supplied).growth(history.date(@from), history.date(@to))
 }
