@@ -111,7 +111,7 @@ fn Benchmark.recent(self, date: Date, max_days: Int) -> Size? {
 
 // The return between the levels that the valuations on these two dates use. Returns none unless
 // both are fresh, and they're different quotes.
-pub fn Benchmark.growth(self, start: Date, end: Date) -> Ratio? {
+pub fn Benchmark.return_between(self, start: Date, end: Date) -> Ratio? {
   first = @sightings[try @recent(start, max_days_fresh)]
   last = @sightings[try @recent(end, max_days_fresh)]
   if first.quoted_on == last.quoted_on { none } else { last.relative_to(first) }

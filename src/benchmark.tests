@@ -251,7 +251,7 @@ test "the last valuation can look three days ahead too" {
 fn return_to(day: Int, quotes: Str) -> Text? {
   levels = quotes.words().map(quote => "2020-01-{quote}\n").join("")
   benchmark = read("date,level\n{levels}", valued_on([10, 12, 31]))
-  benchmark.growth(january(10), january(day)).map(growth => wording.percent(growth, 2))
+  benchmark.return_between(january(10), january(day)).map(ratio => wording.percent(ratio, 2))
 }
 
 test "a return is between the levels that its two valuations use" {

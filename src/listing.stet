@@ -89,9 +89,9 @@ pub fn render_years(
       contributions: money(row.amounts.contributions, in_thousands),
       payouts: money(row.amounts.payouts, in_thousands),
       closing_value: money(history.value(row.to), in_thousands),
-      return_percent: wording.percent(row.growth, 2),
-      benchmark_percent: row.benchmark_growth(history, benchmark)
-        .map(growth => wording.percent(growth, 2)),
+      return_percent: wording.percent(row.fund_return, 2),
+      benchmark_percent: row.benchmark_return(history, benchmark)
+        .map(ratio => wording.percent(ratio, 2)),
       depth_percent: depth_percent(row.left),
       gain_needed_percent: row.gain_needed().map(gain => wording.percent(gain, 2)),
       estimated: estimated(history, may_estimate),

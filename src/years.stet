@@ -40,8 +40,8 @@ pub data Row {
   from: Size,
   to: Size,
   amounts: Bridge,
-  growth: Ratio,  // The row's own returns, chained.
-  left: Ratio,    // What's left of the last peak on `to`.
+  fund_return: Ratio,  // The row's own returns, chained.
+  left: Ratio,         // What's left of the last peak on `to`.
 }
 
 // The years are in date order.
@@ -54,7 +54,7 @@ pub spec fn is_measured(history: History, row: Row) -> Bool {
   valuations = history.fund.valuations
   row.from <= row.to < valuations.size
     and row.amounts == fund.bridge(valuations[row.from], valuations[row.to])
-    and performance.is_chain(row.growth, history.fund.growths, row.from, row.to)
+    and performance.is_chain(row.fund_return, history.fund.growths, row.from, row.to)
     and performance.measures(
       row.left,
       history.fund.growths,
@@ -86,15 +86,15 @@ pub spec fn add_up_to(years: [Row], total: Bridge) -> Bool {
     and years.sum(row => row.amounts.payouts.units) == total.payouts.units
 }
 
-// The years' growths, multiplied together, are joint_part / joint_whole.
+// The years' returns, multiplied together, are joint_part / joint_whole.
 spec fn joint_part(years: [Row]) -> Int {
   last = years.last() else return 1
-  joint_part(years[..years.size - 1]) * last.growth.part.value()
+  joint_part(years[..years.size - 1]) * last.fund_return.part.value()
 }
 
 spec fn joint_whole(years: [Row]) -> Int {
   last = years.last() else return 1
-  joint_whole(years[..years.size - 1]) * last.growth.whole.value()
+  joint_whole(years[..years.size - 1]) * last.fund_return.whole.value()
 }
 
 pub fn divide(history: History, year_end: YearEnd) -> Table {
@@ -104,8 +104,8 @@ pub fn divide(history: History, year_end: YearEnd) -> Table {
   claim is_measured(history, result.total)
     and every row in result.years { is_measured(history, row) }
   claim add_up_to(result.years, result.total.amounts)
-  claim joint_part(result.years) == result.total.growth.part.value()
-  claim joint_whole(result.years) == result.total.growth.whole.value()
+  claim joint_part(result.years) == result.total.fund_return.part.value()
+  claim joint_whole(result.years) == result.total.fund_return.whole.value()
 
   spec valuations = history.fund.valuations
   spec growths = history.fund.growths
@@ -144,16 +144,16 @@ fn measure(history: History, year: Int?, from: Size, to: Size) -> Row {
     from,
     to,
     amounts: fund.bridge(history.fund.valuations[from], history.fund.valuations[to]),
-    growth: performance.chain(history.fund.growths, from, to),
+    fund_return: performance.chain(history.fund.growths, from, to),
     left: history.left(to),
   }
 }
 
-// The growth that would regain the peak. There's none after a total loss.
+// The return that would regain the peak. There's none after a total loss.
 pub fn Row.gain_needed(self) -> Ratio? {
   if @left.part.is_zero() { none } else { Ratio { part: @left.whole, whole: @left.part } }
 }
 
-pub fn Row.benchmark_growth(self, history: History, supplied: Benchmark?) -> Ratio? {
-  (try supplied).growth(history.date(@from), history.date(@to))
+pub fn Row.benchmark_return(self, history: History, supplied: Benchmark?) -> Ratio? {
+  (try supplied).return_between(history.date(@from), history.date(@to))
 }

@@ -18,7 +18,7 @@ table Column    | title: Str      | offset: F64 | anchor: Anchor {
   contributions | "Contributions" | 472.0       | :end
   payouts       | "Pensions paid" | 566.0       | :end
   closing       | "Closing value" | 660.0       | :end
-  growth        | "Return"        | 738.0       | :end
+  fund_return   | "Return"        | 738.0       | :end
   benchmark     | "Benchmark"     | 818.0       | :end
   depth         | "Depth"         | 894.0       | :end
   gain_needed   | "Gain needed"   | 980.0       | :end
@@ -71,9 +71,9 @@ fn Column.cell(self, history: History, benchmark: Benchmark?, row: Row, scale: S
     :contributions => scale.change(row.amounts.contributions)
     :payouts => scale.change(-row.amounts.payouts)
     :closing => scale.amount(history.value(row.to))
-    :growth => wording.growth(row.growth)
+    :fund_return => wording.growth(row.fund_return)
     :benchmark =>
-      row.benchmark_growth(history, benchmark).map(growth => wording.growth(growth)) else "no data"
+      row.benchmark_return(history, benchmark).map(ratio => wording.growth(ratio)) else "no data"
     :depth => if row.left.is_below_one() { wording.depth(row.left) } else { "0.0%" }
     :gain_needed => row.gain_needed().map(gain => wording.growth(gain)) else "n/a"
   }
