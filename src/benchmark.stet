@@ -27,9 +27,8 @@ data Sighting { date: Date, level: ExactLevel, quoted_on: Date }
 // The sightings are in date order.
 pub type Benchmark { sightings: List<Sighting> }
 
-// What the benchmark did during an episode, between its quotes on these two dates. `left` is the
-// share of its starting level that was left at its low.
-pub data Comparison { from: Date, to: Date, left: Ratio, track: Track }
+// What the benchmark did during an episode, between its quotes on these two dates.
+pub data Comparison { from: Date, to: Date, track: Track }
 
 // Keeps only one quote for each valuation, and times it by that valuation. A daily benchmark would
 // otherwise show lows and recoveries that a fund valued each month can't.
@@ -139,7 +138,7 @@ spec fn Benchmark.is_lowest(self, first: Int, closing: Int, low: Int) -> Bool {
 // though its line may go on past that. Returns none if the benchmark has no recent quote for
 // `start` or for the fund's low, or no newer one than the first by `end`.
 pub fn Benchmark.compare(self, start: Date, fund_low: Date, end: Date) -> Comparison? {
-  claim if result is some(found) { @is_worst_between(start, end, found.left) }
+  claim if result is some(found) { @is_worst_between(start, end, found.track.left) }
 
   first = try @recent(start, max_days_old)
   closing = try @latest(end)
@@ -161,8 +160,7 @@ pub fn Benchmark.compare(self, start: Date, fund_low: Date, end: Date) -> Compar
   Comparison {
     from: base.quoted_on,
     to: seen[last].quoted_on,
-    left: seen[low].relative_to(base),
-    track: Track { samples, depth: seen[low].depth(base), days_to_recover },
+    track: Track { samples, left: seen[low].relative_to(base), days_to_recover },
   }
 }
 
@@ -203,5 +201,3 @@ fn Sighting.depth(self, base: Sighting) -> F64 {
   ratio = @relative_to(base)
   if ratio.is_below_one() { ratio.shortfall() } else { 0.0 }
 }
-
-pub fn Comparison.has_fall(self) -> Bool { @left.is_below_one() }

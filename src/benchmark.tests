@@ -53,7 +53,7 @@ test "a level that the fund's recovery looks ahead to is part of the episode" {
   benchmark =
     read("date,level\n2020-01-01,4\n2020-01-21,2\n2020-01-31,1\n", valued_on([1, 10, 20, 31]))
   expect benchmark.compare(january(1), january(10), january(20)) is some(found)
-    and found.track.depth == 0.5
+    and found.track.deepest().depth == 0.5
     and found.to == january(21)
 }
 
@@ -67,7 +67,7 @@ test "it has no recovery time if it's still down at the fund's last valuation" {
 
 test "it may not fall at all" {
   expect compare([4, 4, 4, 5, 4, 1]) is some(found)
-    and not found.has_fall()
+    and not found.track.has_fall()
     and found.to == january(5)
 }
 
@@ -89,7 +89,7 @@ test "the level at a peak may be 35 days old, and no more" {
 test "a fall between two valuations isn't seen" {
   benchmark = read(daily([4, 1, 3, 9, 4]), valued_on([1, 3, 5]))
   expect benchmark.compare(january(1), january(3), january(5)) is some(found)
-    and found.track.depth == 0.25
+    and found.track.deepest().depth == 0.25
 }
 
 test "Friday's quotes take as long to recover as a fund that's valued on Sundays" {
@@ -131,9 +131,10 @@ test "its depth is the worst within the episode, whatever comes before or after"
   levels.extend(after)
   found = compare(levels.map(level => Int(level))) else panic("it's quoted every day")
   lowest = during.min() else panic("there are four")
-  expect found.track.depth == F64(during[0] - lowest) / F64(during[0])
-  expect found.left.part.mul_int(during[0]) == found.left.whole.mul_int(lowest)
-  expect found.track.samples.all(sample => sample.depth <= found.track.depth)
+  depth = F64(during[0] - lowest) / F64(during[0])
+  expect found.track.deepest().depth == depth
+  expect found.track.left.part.mul_int(during[0]) == found.track.left.whole.mul_int(lowest)
+  expect found.track.samples.all(sample => sample.depth <= depth)
 }
 
 fn expect_same_tracks(history: History, levels_text: Str) {
@@ -141,7 +142,10 @@ fn expect_same_tracks(history: History, levels_text: Str) {
   for episode in history.drawdowns.episodes {
     (start, low, end) = (episode.peak, episode.low, history.end(episode))
     found = benchmark.compare(history.date(start), history.date(low), history.date(end))
-    expect found?.track == track.of_fund(history, episode)
+      else panic("the benchmark covers it")
+    own = track.of_fund(history, episode)
+    expect found.track.samples == own.samples and found.track.left.compare(own.left) == 0
+    expect found.track.days_to_recover == own.days_to_recover
   }
 }
 

@@ -2,7 +2,8 @@
 import ./fund { Growth }
 import ./performance { Standing, is_depth, is_first_low, is_last_peak, is_lower }
 
-// One spell below a peak. Its dates are positions in the fund's list of valuations.
+// One spell below a peak. Its dates are positions in the fund's list of valuations. `depth` is
+// rounded, so it's never printed. `History.left` has the exact figure.
 pub data Episode { peak: Size, low: Size, recovery: Size?, depth: F64 }
 
 // The depth and the last peak on each date, and the episodes in date order.

@@ -6,7 +6,6 @@ import ./benchmark { Benchmark, Comparison }
 import ./history { History }
 import ./lanes
 import ./plot { Plot }
-import ./ratio { Ratio }
 import ./svg { Block, Font, Pen, Point }
 import ./track { Track }
 import ./wording
@@ -16,14 +15,7 @@ const row_height = 21.0
 const lane_height = 16.0
 const plot_height = 260.0
 
-data Course {
-  name: Text,
-  color: Text,
-  start: Date,
-  fund: Track,
-  left: Ratio,  // What was left of the fund's peak at its low.
-  comparison: Comparison?,
-}
+data Course { name: Text, color: Text, start: Date, fund: Track, comparison: Comparison? }
 
 pub fn draw(history: History, worst: [Ranked], benchmark: Benchmark?) -> Block {
   require not worst.is_empty()
@@ -32,7 +24,7 @@ pub fn draw(history: History, worst: [Ranked], benchmark: Benchmark?) -> Block {
   tracks =
     courses.map(course => course.fund) + courses.filter_map(course => course.comparison?.track)
   longest = tracks.map(each => each.end().days).max() else panic("there's an episode")
-  deepest = tracks.map(each => each.depth).max() else panic("there's an episode")
+  deepest = tracks.map(each => each.deepest().depth).max() else panic("there's an episode")
   elapsed = axes.elapsed(longest)
 
   // Each recovery is tagged above the point where it reaches the waterline.
@@ -82,7 +74,6 @@ fn course_for(ranked: Ranked, history: History, benchmark: Benchmark?) -> Course
     color: ranked.color,
     start,
     fund: track.of_fund(history, ranked.episode),
-    left: history.left(ranked.episode.low),
     comparison: if benchmark is some(supplied) { supplied.compare(start, low, end) } else { none },
   }
 }
@@ -104,7 +95,7 @@ fn Course.unfinished_tag(self, frame: Plot) -> Html {
 }
 
 fn Course.key(self, y: F64) -> Html {
-  fund = "Fund: {wording.depth(@left)}, {wording.outcome(@fund.days_to_recover)}"
+  fund = "Fund: {wording.depth(@fund.left)}, {wording.outcome(@fund.days_to_recover)}"
   Html.join([
     svg.text(svg.left, y, "{@name} from {wording.date(@start)}", @font()),
     key_entry(svg.left + 170.0, y, @pen(), fund),
@@ -117,7 +108,7 @@ fn Course.draw_benchmark(self, frame: Plot, y: F64) -> Html {
   x = svg.left + 480.0
   comparison = @comparison else return key_entry(x, y, pen, "Benchmark: no data for these dates")
   entry = key_entry(x, y, pen, describe(comparison, @start))
-  if not comparison.has_fall() { return entry }
+  if not comparison.track.has_fall() { return entry }
   Html.join([entry, draw_track(frame, comparison.track, pen)])
 }
 
@@ -125,13 +116,13 @@ fn Course.draw_benchmark(self, frame: Plot, y: F64) -> Html {
 fn describe(comparison: Comparison, start: Date) -> Text {
   since = if comparison.from == start { "" } else { " from {wording.date(comparison.from)}" }
   until = wording.date(comparison.to)
-  if not comparison.has_fall() {
+  if not comparison.track.has_fall() {
     return "Benchmark{since}: never below its start up to {until}"
   }
 
   days = comparison.track.days_to_recover
   outcome = if days is none { "not recovered by {until}" } else { wording.outcome(days) }
-  "Benchmark{since}: {wording.depth(comparison.left)}, {outcome}"
+  "Benchmark{since}: {wording.depth(comparison.track.left)}, {outcome}"
 }
 
 fn key_entry(x: F64, y: F64, pen: Pen, words: Str) -> Html {

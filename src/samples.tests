@@ -1,12 +1,18 @@
 // Helpers that several modules' tests share.
+import big { Integer }
 import time { Date }
 import ./fund { Fund }
 import ./history { History }
 import ./ledger { Money }
+import ./ratio { Ratio }
 
 pub fn date(text: Str) -> Date { Date.parse(text) else panic("a test's date is valid") }
 
 pub fn january(day: Int) -> Date { date("2020-01-{day.zero_pad(2)}") }
+
+pub fn fraction(part: Int, whole: Int) -> Ratio {
+  Ratio { part: Integer.from_int(part), whole: Integer.from_int(whole) }
+}
 
 // Each row is "value,contribution,payout". They're dated a day apart, from 1 January 2020.
 pub fn daily_ledger(rows: [Text]) -> Text {

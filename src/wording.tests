@@ -1,3 +1,5 @@
+import ./samples { fraction }
+
 fn changes(amounts: [Money]) -> Text {
   amounts.map(each => scale_for(amounts).change(each)).join(" ")
 }
@@ -67,9 +69,7 @@ test "they are on either side of each limit, and at a half" {
   expect_read_back([largest * each(1, -1), half, -half].map(cents => Money.units(cents)))
 }
 
-fn depth_after_losing(lost: Int, whole: Int) -> Text {
-  depth(Ratio { part: Integer.from_int(whole - lost), whole: Integer.from_int(whole) })
-}
+fn depth_after_losing(lost: Int, whole: Int) -> Text { depth(fraction(whole - lost, whole)) }
 
 test depth_after_losing {
   34_949, 100_000 => "−34.9%"
@@ -87,8 +87,7 @@ test "a percentage is rounded once, and never to minus zero" {
     (1_000_000_000_000_000_000, 1, "99999999999999999900.00"),
   )
 
-  expect percent(Ratio { part: Integer.from_int(part), whole: Integer.from_int(whole) }, 2)
-    == expected
+  expect percent(fraction(part, whole), 2) == expected
 }
 
 test outcome {
