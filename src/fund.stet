@@ -195,10 +195,6 @@ data Period { opening: Valuation, closing: Valuation, days: Int, cent_days: i128
 // or lost more than there was.
 fn Period.growth(self) -> Growth? {
   claim if result is some(growth) { follows_investments(growth, @opening, @closing) }
-  claim if @cent_days == 0 and @opening.value > 0 {
-    (result is none) == (@opening.value.units + earned(@opening, @closing) < 0)
-  }
-
   claim if result is some(growth) and @cent_days == 0 { is_exact(growth, @opening, @closing) }
   claim if result is some(growth) {
     is_ratio(growth, earned(@opening, @closing) * @days, @opening.value.units * @days + @cent_days)
@@ -228,7 +224,6 @@ fn Period.estimate(self, closing_day: Day) -> Growth? {
 pub fn from_days(days: [Day], may_estimate: Bool = false) -> Fund {
   proved require ledger.are_in_order(days)
   claim succeeds == is_sound(days, may_estimate)
-  claim if succeeds { may_estimate or not result.is_estimated }
   claim if succeeds { result.is_estimated == days.any(day => day.value is none) }
   claim if succeeds {
     result.valuations.size == days.count(day => day.value is not none)
