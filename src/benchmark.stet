@@ -1,10 +1,10 @@
 // Reads a benchmark, and follows it through the dates of the fund's episodes and years.
 import big { Integer }
 import time { Date }
-import ./fund { Valuation }
 import ./ratio { Ratio }
 import ./sheet { Mistake }
 import ./track { Sample, Track }
+import ./valuation { Valuation }
 
 // A month's last working day can be this long before its end, which is where an index dates it.
 const max_days_ahead = 3

@@ -5,9 +5,7 @@ part fund_lemmas
 import time { Date }
 import ./ledger { Amount, Day, Money }
 import ./sheet { Mistake }
-
-// The two totals run from the first valuation up to and including this date.
-pub data Valuation { date: Date, value: Amount, paid_in: Amount, paid_out: Amount }
+import ./valuation { Valuation, bridge, earned }
 
 // The investments turned `before` into `after`, so the index is multiplied by after / before. It's
 // kept as a fraction because rounding could miss a peak that's regained exactly.
@@ -29,13 +27,6 @@ pub type Fund {
   claim every i, growth in @growths {
     @is_estimated or is_exact(growth, @valuations[i], @valuations[i + 1])
   }
-
-// The change in value that payments don't explain, in cents.
-pub spec fn earned(opening: Valuation, closing: Valuation) -> Int {
-  paid_in = closing.paid_in.units - opening.paid_in.units
-  paid_out = closing.paid_out.units - opening.paid_out.units
-  closing.value.units - (opening.value.units + paid_in - paid_out)
-}
 
 // The index falls just when the investments lost money, and rises just when they made some.
 pub spec fn follows_investments(growth: Growth, opening: Valuation, closing: Valuation) -> Bool {
@@ -166,24 +157,6 @@ spec fn have_returns(days: [Day], end: Int) -> Bool {
       }
     }
   }
-}
-
-// The change in value between two valuations, split by its cause.
-pub data Bridge { investments: Money, contributions: Money, payouts: Money, change: Money }
-
-pub fn Bridge.amounts(self) -> List<Money> { [@investments, @contributions, @payouts, @change] }
-
-pub fn bridge(opening: Valuation, closing: Valuation) -> Bridge {
-  claim result.investments.units == earned(opening, closing)
-  claim result.contributions == closing.paid_in - opening.paid_in
-  claim result.payouts == closing.paid_out - opening.paid_out
-  claim opening.value + result.change == closing.value
-  claim result.investments + result.contributions - result.payouts == result.change
-
-  change = closing.value - opening.value
-  contributions = closing.paid_in - opening.paid_in
-  payouts = closing.paid_out - opening.paid_out
-  Bridge { investments: change - contributions + payouts, contributions, payouts, change }
 }
 
 // The time from one valuation to the next. `cent_days` is for the money that moved in between: the

@@ -35,12 +35,6 @@ test "a ledger that gives no true return is refused at the line at fault" {
   expect daily_fund(["100,,", "100,,", ",,5"]) fails Mistake { line: 4, .. }
 }
 
-test "a bridge splits a change in value by its cause" {
-  valuations = daily_fund(["90,,", "100,3,4", "80,5,10", "60,1,10"]).valuations
-  expect bridge(valuations[1], valuations[3])
-    == Bridge { investments: -26, contributions: 6, payouts: 20, change: -40 }
-}
-
 test "an estimate weights each payment by the time that was left" {
   // The average capital is 100 + 20 * 3/4 - 20 * 1/4 = 110, so a loss of 22 is a fifth.
   fund = daily_fund(["100,,", ",20,", ",,", ",,20", "70,,8", "77,,"], may_estimate: true)

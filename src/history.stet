@@ -1,10 +1,11 @@
 // A fund together with its episodes, in the dates and money that the outputs show.
 import time { Date }
 import ./episodes { Drawdowns, Episode }
-import ./fund { Bridge, Fund, Valuation }
+import ./fund { Fund }
 import ./ledger { Money }
 import ./performance
 import ./ratio { Ratio }
+import ./valuation { Bridge, Valuation }
 
 // The period that's reported runs from the valuation at `opening` to the last. The drawdowns are
 // the whole fund's, so that earlier peaks still count.
@@ -35,7 +36,11 @@ pub type History {
 
 // What the investments made in the period that ends on this date.
 spec fn earned_into(valuations: [Valuation], date: Int) -> Int {
-  if 0 < date < valuations.size { fund.earned(valuations[date - 1], valuations[date]) } else { 0 }
+  if 0 < date < valuations.size {
+    valuation.earned(valuations[date - 1], valuations[date])
+  } else {
+    0
+  }
 }
 
 proof fn is_bounded_by_investments(fund: Fund, episode: Episode) {
@@ -147,7 +152,7 @@ pub fn History.days_to_recover(self, episode: Episode) -> Int? {
 
 // What changed the fund's value between the peak and the low.
 pub fn History.fall(self, episode: Episode) -> Bridge {
-  fund.bridge(@fund.valuations[episode.peak], @fund.valuations[episode.low])
+  valuation.bridge(@fund.valuations[episode.peak], @fund.valuations[episode.low])
 }
 
 pub fn History.last(self) -> Size { @fund.valuations.size - 1 }

@@ -2,10 +2,11 @@
 // alone, so it shares no arithmetic with the program, which sees only values and payments.
 import time { Date }
 import ./episodes { Episode }
-import ./fund { Bridge }
+import ./fund
 import ./history { History }
 import ./ledger { Money }
 import ./samples { date }
+import ./valuation { Bridge }
 
 // There are few prices, so that ties and exact recoveries are common.
 pub type Price = Int where 1 <= it <= 6

@@ -1,8 +1,8 @@
 // Rounds the lists' amounts to whole thousands, so that they still add up. Taking each one to its
 // nearest thousand wouldn't do that, so some have to go to the thousand on their other side.
-import ./fund { Bridge }
 import ./history { History }
 import ./ledger { Money }
+import ./valuation { Bridge }
 import ./years { Row, Table }
 
 const thousand = 100_000  // In cents.

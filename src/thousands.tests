@@ -1,3 +1,5 @@
+import ./fund
+
 test nearest {
   0                      => 0
   499.99                 => 0

@@ -1,10 +1,10 @@
 // Divides the period into scheme years, and works out each one's figures.
 import time { Date }
 import ./benchmark { Benchmark }
-import ./fund { Bridge, Valuation }
 import ./history { History }
 import ./performance
 import ./ratio { Ratio }
+import ./valuation { Bridge, Valuation }
 
 // The scheme year's last day. No date of February is after the 29th, so that's its last in any
 // year.
@@ -53,7 +53,7 @@ pub fn Table.rows(self) -> List<Row> { @years + [@total] }
 pub spec fn is_measured(history: History, row: Row) -> Bool {
   valuations = history.fund.valuations
   row.from <= row.to < valuations.size
-    and row.amounts == fund.bridge(valuations[row.from], valuations[row.to])
+    and row.amounts == valuation.bridge(valuations[row.from], valuations[row.to])
     and performance.is_chain(row.fund_return, history.fund.growths, row.from, row.to)
     and performance.measures(
       row.left,
@@ -120,7 +120,7 @@ pub fn divide(history: History, year_end: YearEnd) -> Table {
 
     invariant every row in years { is_year(valuations, year_end, row) }
     invariant every row in years { is_measured(history, row) }
-    invariant add_up_to(years, fund.bridge(valuations[history.opening], valuations[from]))
+    invariant add_up_to(years, valuation.bridge(valuations[history.opening], valuations[from]))
     invariant joint_part(years) == performance.chained_part(growths, history.opening, from)
     invariant joint_whole(years) == performance.chained_whole(growths, history.opening, from)
 
@@ -143,7 +143,7 @@ fn measure(history: History, year: Int?, from: Size, to: Size) -> Row {
     year,
     from,
     to,
-    amounts: fund.bridge(history.fund.valuations[from], history.fund.valuations[to]),
+    amounts: valuation.bridge(history.fund.valuations[from], history.fund.valuations[to]),
     fund_return: performance.chain(history.fund.growths, from, to),
     left: history.left(to),
   }

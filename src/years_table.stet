@@ -1,11 +1,11 @@
 // The chart's table of scheme years.
 import markup
 import ./benchmark { Benchmark }
-import ./fund { Bridge }
 import ./history { History }
 import ./ledger { Money }
 import ./plot
 import ./svg { Anchor, Block, Font, Pen }
+import ./valuation { Bridge }
 import ./wording { Scale }
 import ./years { Row, YearEnd }
 
