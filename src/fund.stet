@@ -4,7 +4,7 @@ part fund_lemmas, fund_spec
 
 import time { Date }
 import ./ledger { Amount, Day, Money }
-import ./sheet { Mistake }
+import ./refusals
 import ./valuation { Valuation, bridge, earned }
 
 // The investments turned `before` into `after`, so the index is multiplied by after / before. It's
@@ -97,14 +97,12 @@ pub fn from_days(days: [Day], may_estimate: Bool = false) -> Fund {
     }
   }
 
-  if days.count(day => day.value is not none) < 2 {
-    fail Mistake { line: none, message: "a return needs at least two valuations" }
-  }
+  if days.count(day => day.value is not none) < 2 { fail refusals.too_few_valuations() }
 
   first = days[0]
   last = days[days.size - 1]
-  first_value = first.value else fail outside(first, "before the first")
-  if last.value is none { fail outside(last, "after the last") }
+  first_value = first.value else fail refusals.outside(first, "before the first")
+  if last.value is none { fail refusals.outside(last, "after the last") }
 
   // The first day's payments are already in its value, and belong to no period.
   var opening = Valuation { date: first.date, value: first_value, paid_in: 0, paid_out: 0 }
@@ -130,7 +128,7 @@ pub fn from_days(days: [Day], may_estimate: Bool = false) -> Fund {
     paid_in = ledger.add_payment(paid_in, day.contribution, day.line)
     paid_out = ledger.add_payment(paid_out, day.payout, day.line)
     value = day.value else {
-      if not may_estimate { fail unvalued(day) }
+      if not may_estimate { fail refusals.unvalued(day) }
       continue
     }
 
@@ -147,13 +145,13 @@ pub fn from_days(days: [Day], may_estimate: Bool = false) -> Fund {
     prove scaled_gain(days, opened_at, at) == earned(opening, closing) * period.days
     prove capital(days, opened_at, at) == opening.value.units * period.days + period.cent_days
     growth = if at == opened_at + 1 {
-      period.growth() else fail impossible(day)
+      period.growth() else fail refusals.impossible(day)
     } else {
-      period.estimate(day) else fail beyond_estimating(day, opening.date)
+      period.estimate(day) else fail refusals.beyond_estimating(day, opening.date)
     }
 
     if growth.after != growth.before and find_large_move(days, opened_at, at) is some(large) {
-      fail too_large(days[large])
+      fail refusals.too_large(days[large])
     }
 
     growths.push(growth)
@@ -209,38 +207,4 @@ fn find_large_move(days: [Day], from: Size, to: Size) -> Size? {
   }
 
   none
-}
-
-fn outside(day: Day, side: Str) -> Mistake {
-  Mistake { line: day.line, message: "money moved on {day.date}, {side} valuation" }
-}
-
-fn unvalued(day: Day) -> Mistake {
-  Mistake {
-    line: day.line,
-    message: "money moved on {day.date}, which has no value: add one, or pass --estimate",
-  }
-}
-
-fn impossible(day: Day) -> Mistake {
-  Mistake {
-    line: day.line,
-    message: "no return fits this value: it's a gain on nothing, or a loss of more than everything",
-  }
-}
-
-fn beyond_estimating(day: Day, start: Date) -> Mistake {
-  Mistake {
-    line: day.line,
-    message: "the return from {start} to this value can't be estimated: "
-      + "add values on the dates between when money moved",
-  }
-}
-
-fn too_large(day: Day) -> Mistake {
-  Mistake {
-    line: day.line,
-    message: "by {day.date}, payments had moved the fund by more than a quarter of its last value, "
-      + "which is too much to estimate: add a value on that date",
-  }
 }

@@ -1,6 +1,7 @@
 import random
 import ./ledger
 import ./samples { daily_fund, date }
+import ./sheet { Mistake }
 
 const flat = Growth { before: 1, after: 1 }
 
