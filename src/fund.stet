@@ -1,6 +1,6 @@
 // Works out what the investments returned from each valuation to the next, with the payments taken
 // out.
-part fund_lemmas, fund_spec
+part fund_interval, fund_lemmas, fund_spec
 
 import time { Date }
 import ./ledger { Amount, Day, Money }
@@ -27,41 +27,6 @@ pub type Fund {
   claim every i, growth in @growths {
     @is_estimated or is_exact(growth, @valuations[i], @valuations[i + 1])
   }
-
-// The time from one valuation to the next. `cent_days` is for the money that moved in between: the
-// sum of each payment in, less each payment out, times the days that were left in the period.
-data Period { opening: Valuation, closing: Valuation, days: Int, cent_days: i128 } where days > 0
-
-// The gain over the average capital, which is the Modified Dietz method. That's the exact return if
-// no money moved in between. Returns none if no return fits: the investments gained from nothing,
-// or lost more than there was.
-fn Period.growth(self) -> Growth? {
-  claim if result is some(growth) { follows_investments(growth, @opening, @closing) }
-  claim if result is some(growth) and @cent_days == 0 { is_exact(growth, @opening, @closing) }
-  claim if result is some(growth) {
-    is_ratio(growth, earned(@opening, @closing) * @days, @opening.value.units * @days + @cent_days)
-  }
-
-  claim (result is not none)
-    == has_return(earned(@opening, @closing) * @days, @opening.value.units * @days + @cent_days)
-
-  gain = i128(bridge(@opening, @closing).investments.units)
-  if gain == 0 { return Growth { before: 1, after: 1 } }
-  before = i128(@opening.value.units) * @days + @cent_days
-  after = before + gain * @days
-  if before <= 0 or after < 0 { return none }
-  Growth { before, after }
-}
-
-// Modified Dietz spreads the gain over the whole period. If the fund was empty at either end, that
-// multiplies the return by days on which nothing was invested. And if there's money left, a total
-// loss is only the method breaking down.
-fn Period.estimate(self, closing_day: Day) -> Growth? {
-  growth = try @growth()
-  if growth.after == growth.before { return growth }
-  held = @closing.value - closing_day.contribution + closing_day.payout
-  if @opening.value > 0 and held > 0 and growth.after > 0 { growth } else { none }
-}
 
 pub fn from_days(days: [Day], may_estimate: Bool = false) -> Fund {
   proved require ledger.are_in_order(days)
@@ -104,7 +69,7 @@ pub fn from_days(days: [Day], may_estimate: Bool = false) -> Fund {
   first_value = first.value else fail refusals.outside(first, "before the first")
   if last.value is none { fail refusals.outside(last, "after the last") }
 
-  // The first day's payments are already in its value, and belong to no period.
+  // The first day's payments are already in its value, and belong to no interval.
   var opening = Valuation { date: first.date, value: first_value, paid_in: 0, paid_out: 0 }
   var valuations: List<Valuation> = [opening], growths = List<Growth>()
   var opened_at: Size = 0, paid_in: Amount = 0, paid_out: Amount = 0
@@ -133,28 +98,13 @@ pub fn from_days(days: [Day], may_estimate: Bool = false) -> Fund {
     }
 
     closing = Valuation { date: day.date, value, paid_in, paid_out }
-    period = Period {
-      opening,
-      closing,
-      days: time.days_between(opening.date, closing.date),
-      cent_days: cent_days(days[opened_at + 1..at], closing.date),
-    }
-
-    prove is_period(days, opened_at, at)
+    interval = Interval { opening, between: days[opened_at + 1..at], last_day: day, closing }
+    prove is_interval(days, opened_at, at)
     proof payments_between(days, opened_at, at)
-    prove scaled_gain(days, opened_at, at) == earned(opening, closing) * period.days
-    prove capital(days, opened_at, at) == opening.value.units * period.days + period.cent_days
-    growth = if at == opened_at + 1 {
-      period.growth() else fail refusals.impossible(day)
-    } else {
-      period.estimate(day) else fail refusals.beyond_estimating(day, opening.date)
-    }
-
-    if growth.after != growth.before and find_large_move(days, opened_at, at) is some(large) {
-      fail refusals.too_large(days[large])
-    }
-
-    growths.push(growth)
+    prove scaled_gain(days, opened_at, at) == interval.scaled_gain()
+    prove capital(days, opened_at, at) == interval.capital()
+    proof estimates_agree(days, opened_at, at, interval)
+    growths.push(interval.growth())
     valuations.push(closing)
     opening = closing
     opened_at = at
@@ -179,32 +129,4 @@ pub proof fn follows_the_rows(rows: [Day], days: [Day], may_estimate: Bool, fund
   } by {
     totals_go_by_date(days, at)
   }
-}
-
-fn cent_days(between: [Day], end: Date) -> i128 {
-  claim result == between.sum(day => net_payment(day) * days_from(day, end))
-
-  var total: i128 = 0
-  for day in between {
-    total += i128((day.contribution - day.payout).units) * time.days_between(day.date, end)
-  }
-
-  total
-}
-
-// Finds the first day between two valuations by which the payments, in less out, had moved the fund
-// by more than a quarter. An estimate across that could magnify a gain enough to end an episode.
-fn find_large_move(days: [Day], from: Size, to: Size) -> Size? {
-  proved require from < to < days.size
-  claim if result is some(at) { from < at < to and not is_within_quarter(days, from, at) }
-  claim every at in from + 1..(result else to) { is_within_quarter(days, from, at) }
-
-  opening = days[from].value else panic("a period opens with a value")
-  var moved: Money = 0
-  for at in from + 1..to {
-    moved += days[at].contribution - days[at].payout
-    if moved.abs() * 4 > opening { return at }
-  }
-
-  none
 }

@@ -106,7 +106,7 @@ fn scattered(steps: [Step], seed: u64) -> Text {
 // Each return is a gain over a capital. A refusal has the day at fault.
 type Verdict = returns(List<(Int, Int)>) | refused(Int)
 
-// The model doesn't weight the payments. It adds up what was invested on each night of a period.
+// The model doesn't weight the payments. It adds up what was invested on each night of an interval.
 fn judge(steps: [Step], opening: Int, may_estimate: Bool) -> Verdict {
   var found = List<(Int, Int)>(), invested = opening, capital = 0, nights = 0
   var began_with = opening, is_estimate = false, first_too_far: Int? = none

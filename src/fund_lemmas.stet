@@ -1,4 +1,4 @@
-// How the running totals of the payments relate to other sums of them.
+// How the running totals of the payments relate to other sums of them, and an interval to its days.
 part of fund
 
 proof fn totals_go_by_date(days: [Day], at: Int) {
@@ -19,4 +19,20 @@ proof fn payments_between(days: [Day], from: Int, to: Int) {
         days[1..to + 1].sum(day => day.payout.units)
           - days[1..from + 1].sum(day => day.payout.units)
       )
+}
+
+proof fn estimates_agree(days: [Day], from: Int, to: Int, interval: Interval) {
+  require is_interval(days, from, to), days[from].value == interval.opening.value
+  require interval.between == days[from + 1..to], interval.last_day == days[to]
+  require interval.scaled_gain() == scaled_gain(days, from, to)
+  require interval.capital() == capital(days, from, to)
+  claim interval.has_estimate() == has_estimate(days, from, to)
+
+  prove every at in from + 1..to {
+    is_within_quarter(days, from, at) == interval.is_within_quarter(at - from - 1)
+  }
+
+  prove every at in 0..interval.between.size {
+    is_within_quarter(days, from, from + 1 + at) == interval.is_within_quarter(at)
+  }
 }

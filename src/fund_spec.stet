@@ -36,7 +36,7 @@ spec fn counts(valuation: Valuation, rows: [Day], start: Date) -> Bool {
 }
 
 // `from` and `to` are the positions of one valuation and the next.
-spec fn is_period(days: [Day], from: Int, to: Int) -> Bool {
+spec fn is_interval(days: [Day], from: Int, to: Int) -> Bool {
   0 <= from < to < days.size
     and days[from].value is not none
     and days[to].value is not none
@@ -58,14 +58,14 @@ spec fn has_nothing_left(days: [Day], date: Date) -> Bool {
   any day in days { day.date == date and held_on(day) == 0 }
 }
 
-// What the investments made in a period, times its length, to match `capital`.
+// What the investments made in an interval, times its length, to match `capital`.
 spec fn scaled_gain(days: [Day], from: Int, to: Int) -> Int {
   if not 0 <= from < to < days.size { return 0 }
   paid = days[from + 1..to + 1].sum(day => net_payment(day))
   (cents_of(days[to]) - cents_of(days[from]) - paid) * days_from(days[from], days[to].date)
 }
 
-// The opening value and each payment, times the days that were left in the period.
+// The opening value and each payment, times the days that were left in the interval.
 spec fn capital(days: [Day], from: Int, to: Int) -> Int {
   if not 0 <= from < to < days.size { return 0 }
   end = days[to].date
@@ -77,7 +77,7 @@ spec fn capital(days: [Day], from: Int, to: Int) -> Int {
 spec fn is_modified_dietz(growth: Growth, days: [Day], start: Date, end: Date) -> Bool {
   any to in 0..days.size {
     any from in 0..to {
-      is_period(days, from, to)
+      is_interval(days, from, to)
         and days[from].date == start
         and days[to].date == end
         and is_ratio(growth, scaled_gain(days, from, to), capital(days, from, to))
@@ -121,11 +121,11 @@ spec fn is_sound(days: [Day], may_estimate: Bool) -> Bool {
     and have_returns(days, days.size)
 }
 
-// Each period that closes before this position has a return.
+// Each interval that closes before this position has a return.
 spec fn have_returns(days: [Day], end: Int) -> Bool {
   every to in 0..end {
     every from in 0..to {
-      if is_period(days, from, to) {
+      if is_interval(days, from, to) {
         has_return(scaled_gain(days, from, to), capital(days, from, to))
           and (to == from + 1 or has_estimate(days, from, to))
       }

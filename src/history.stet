@@ -34,7 +34,7 @@ pub type History {
     if episode.recovery is some(recovery) { earned_into(@fund.valuations, recovery) > 0 }
   }
 
-// What the investments made in the period that ends on this date.
+// What the investments made in the interval that ends on this date.
 spec fn earned_into(valuations: [Valuation], date: Int) -> Int {
   if 0 < date < valuations.size {
     valuation.earned(valuations[date - 1], valuations[date])
