@@ -1,53 +1,41 @@
 // The table that splits each of the worst falls into investment losses and payments.
-import markup
+import ./chart_table { Cell, Heading, Line, ends_at, starts_at }
 import ./history { History }
-import ./plot
-import ./svg { Anchor, Block, Font, Pen }
+import ./svg { Block, Font }
 import ./wording { Scale }
 import ./worst { Ranked }
 
-table Column    | title: Str        | offset: F64 | anchor: Anchor {
-  rank          | ""                | 0.0         | :start
-  peak          | "Peak"            | 40.0        | :start
-  low           | "Low"             | 150.0       | :start
-  regained      | "Peak regained"   | 260.0       | :start
-  depth         | "Depth"           | 440.0       | :end
-  investments   | "Investments"     | 590.0       | :end
-  payouts       | "Pensions paid"   | 720.0       | :end
-  contributions | "Contributions"   | 845.0       | :end
-  change        | "Change in value" | 980.0       | :end
+table Column    | heading: Heading {
+  rank          | starts_at("", 0.0)
+  peak          | starts_at("Peak", 40.0)
+  low           | starts_at("Low", 150.0)
+  regained      | starts_at("Peak regained", 260.0)
+  depth         | ends_at("Depth", 440.0)
+  investments   | ends_at("Investments", 590.0)
+  payouts       | ends_at("Pensions paid", 720.0)
+  contributions | ends_at("Contributions", 845.0)
+  change        | ends_at("Change in value", 980.0)
 }
 
-const header_y = 54.0
-const row_height = 26.0
-
 pub fn draw(history: History, worst: [Ranked]) -> Block {
-  var parts: List<Html> = [plot.heading("What moved the value, from each peak to its low")]
-  for column in Column.all {
-    parts.push(column.write(header_y, column.title, Font { color: svg.muted }))
-  }
-
   scale = scale_for(history, worst)
-  var y = header_y
-  for ranked in worst {
-    parts.push(svg.line(svg.left, y + 8.0, svg.right, y + 8.0, Pen { color: svg.faint }))
-    y += row_height
-    for column in Column.all {
-      is_marked = column is :rank | :depth | :investments
-      font = if is_marked { Font { color: ranked.color, is_bold: true } } else { Font {} }
-      parts.push(column.write(y, column.cell(history, ranked, scale), font))
-    }
-  }
+  lines = worst.map(ranked => Line {
+    cells: Column.all.map(column => {
+      Cell { words: column.cell(history, ranked, scale), font: column.font(ranked) }
+    }),
+  })
 
-  Block { height: y + 28.0, body: Html.join(parts) }
+  headings = Column.all.map(column => column.heading)
+  chart_table.draw("What moved the value, from each peak to its low", headings, lines)
 }
 
 fn scale_for(history: History, worst: [Ranked]) -> Scale {
   wording.scale_for(worst.flat_map(ranked => history.fall(ranked.episode).amounts()))
 }
 
-fn Column.write(self, y: F64, words: Str, font: Font) -> Html {
-  svg.text(svg.left + @offset, y, words, Font { ..font, anchor: @anchor })
+fn Column.font(self, ranked: Ranked) -> Font {
+  is_marked = self is :rank | :depth | :investments
+  if is_marked { Font { color: ranked.color, is_bold: true } } else { Font {} }
 }
 
 fn Column.cell(self, history: History, ranked: Ranked, scale: Scale) -> Text {

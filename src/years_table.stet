@@ -1,64 +1,47 @@
 // The chart's table of scheme years.
-import markup
 import ./benchmark { Benchmark }
+import ./chart_table { Cell, Heading, Line, ends_at, starts_at }
 import ./history { History }
 import ./ledger { Money }
-import ./plot
-import ./svg { Anchor, Block, Font, Pen }
+import ./svg { Block, Font }
 import ./valuation { Bridge }
 import ./wording { Scale }
 import ./years { Row, YearEnd }
 
-table Column    | title: Str      | offset: F64 | anchor: Anchor {
-  year          | "Year"          | 0.0         | :start
-  from          | "From"          | 46.0        | :start
-  to            | "To"            | 132.0       | :start
-  opening       | "Opening value" | 290.0       | :end
-  investments   | "Investments"   | 380.0       | :end
-  contributions | "Contributions" | 472.0       | :end
-  payouts       | "Pensions paid" | 566.0       | :end
-  closing       | "Closing value" | 660.0       | :end
-  fund_return   | "Return"        | 738.0       | :end
-  benchmark     | "Benchmark"     | 818.0       | :end
-  depth         | "Depth"         | 894.0       | :end
-  gain_needed   | "Gain needed"   | 980.0       | :end
+table Column    | heading: Heading {
+  year          | starts_at("Year", 0.0)
+  from          | starts_at("From", 46.0)
+  to            | starts_at("To", 132.0)
+  opening       | ends_at("Opening value", 290.0)
+  investments   | ends_at("Investments", 380.0)
+  contributions | ends_at("Contributions", 472.0)
+  payouts       | ends_at("Pensions paid", 566.0)
+  closing       | ends_at("Closing value", 660.0)
+  fund_return   | ends_at("Return", 738.0)
+  benchmark     | ends_at("Benchmark", 818.0)
+  depth         | ends_at("Depth", 894.0)
+  gain_needed   | ends_at("Gain needed", 980.0)
 }
-
-const header_y = 54.0
-const row_height = 26.0
 
 pub fn draw(history: History, benchmark: Benchmark?, year_end: YearEnd) -> Block {
   rows = years.divide(history, year_end).rows()
   scale = wording.scale_for(rows.flat_map(row => amounts_shown(history, row)))
   columns = Column.all.filter(column => column is not :benchmark or benchmark is not none)
-  var parts: List<Html> = [plot.heading("Scheme year by scheme year")]
-  for column in columns {
-    parts.push(column.write(header_y, column.title, Font { color: svg.muted }))
-  }
-
-  var y = header_y
-  for row in rows {
+  lines = rows.map(row => {
     is_total = row.year is none
-    rule = Pen { color: if is_total { svg.muted } else { svg.faint } }
-    parts.push(svg.line(svg.left, y + 8.0, svg.right, y + 8.0, rule))
-    y += row_height
-    for column in columns {
-      parts.push(column.write(y, column.cell(history, benchmark, row, scale), Font {
-        is_bold: is_total,
-      }))
-    }
-  }
+    cells = columns.map(column => {
+      Cell { words: column.cell(history, benchmark, row, scale), font: Font { is_bold: is_total } }
+    })
 
-  Block { height: y + 28.0, body: Html.join(parts) }
+    Line { cells, rule_color: if is_total { svg.muted } else { svg.faint } }
+  })
+
+  chart_table.draw("Scheme year by scheme year", columns.map(column => column.heading), lines)
 }
 
 fn amounts_shown(history: History, row: Row) -> List<Money> {
   Bridge { investments, contributions, payouts, .. } = row.amounts
   [history.value(row.from), investments, contributions, payouts, history.value(row.to)]
-}
-
-fn Column.write(self, y: F64, words: Str, font: Font) -> Html {
-  svg.text(svg.left + @offset, y, words, Font { ..font, anchor: @anchor })
 }
 
 fn Column.cell(self, history: History, benchmark: Benchmark?, row: Row, scale: Scale) -> Text {
