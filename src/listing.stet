@@ -1,6 +1,5 @@
 // Lists the period as CSV: either its episodes, the worst first, or its scheme years.
 import csv
-import time { Date }
 import ./benchmark { Benchmark }
 import ./history { History }
 import ./ledger { Money }
@@ -10,117 +9,118 @@ import ./thousands
 import ./wording
 import ./years { YearEnd }
 
-data Line {
-  rank: Int,
-  peak: Date,
-  low: Date,
-  recovered: Date?,
-  days_to_recover: Int?,
-  depth_percent: Text,
-  investments: Text,
-  contributions: Text,
-  payouts: Text,
-  change_in_value: Text,
-  estimated: Text?,  // This has to be none if its column is left out.
-}
+// How amounts of money are written.
+pub type Amounts = in_full | in_thousands
 
-Line is csv.Csv
+pub data Style { amounts: Amounts = :in_full, has_estimated_column: Bool = false }
 
-data YearLine {
-  year: Text,
-  from: Date,
-  to: Date,
-  opening_value: Text,
-  investments: Text,
-  contributions: Text,
-  payouts: Text,
-  closing_value: Text,
-  return_percent: Text,
-  benchmark_percent: Text?,
-  depth_percent: Text,
-  gain_needed_percent: Text?,
-  estimated: Text?,  // This has to be none if its column is left out.
-}
+// Each column's name is its heading.
+type EpisodeColumn =
+  | rank
+  | peak
+  | low
+  | recovered
+  | days_to_recover
+  | depth_percent
+  | investments
+  | contributions
+  | payouts
+  | change_in_value
 
-YearLine is csv.Csv
+type YearColumn =
+  | year
+  | from
+  | to
+  | opening_value
+  | investments
+  | contributions
+  | payouts
+  | closing_value
+  | return_percent
+  | benchmark_percent
+  | depth_percent
+  | gain_needed_percent
 
-pub fn render(history: History, may_estimate: Bool, in_thousands: Bool) -> Text {
-  var writer = start(csv.column_names<Line>(), may_estimate)
-  for at, episode in ranking.worst_first(history) {
+pub fn render_episodes(history: History, style: Style = Style {}) -> Text {
+  headings = EpisodeColumn.all.map(column => "{column.name}")
+  write(history, style, headings, ranking.worst_first(history), (at, episode) => {
     exact = history.fall(episode)
-    fall = if in_thousands { thousands.round_fall(exact) } else { exact }
-    line = Line {
-      rank: at + 1,
-      peak: history.date(episode.peak),
-      low: history.date(episode.low),
-      recovered: episode.recovery.map(recovery => history.date(recovery)),
-      days_to_recover: history.days_to_recover(episode),
-      depth_percent: depth_percent(history.left(episode.low)),
-      investments: money(fall.investments, in_thousands),
-      contributions: money(fall.contributions, in_thousands),
-      payouts: money(fall.payouts, in_thousands),
-      change_in_value: money(fall.change, in_thousands),
-      estimated: estimated(history, may_estimate),
-    }
-
-    writer.write_record(line) catch _ { panic("each field fits in a cell") }
-  }
-
-  writer.take_text()
+    fall = if style.amounts is :in_thousands { thousands.round_fall(exact) } else { exact }
+    EpisodeColumn.all.map(column => match column {
+      :rank => "{at + 1}"
+      :peak => "{history.date(episode.peak)}"
+      :low => "{history.date(episode.low)}"
+      :recovered => episode.recovery.map(recovery => "{history.date(recovery)}") else ""
+      :days_to_recover => history.days_to_recover(episode).map(days => "{days}") else ""
+      :depth_percent => depth_percent(history.left(episode.low))
+      :investments => style.money(fall.investments)
+      :contributions => style.money(fall.contributions)
+      :payouts => style.money(fall.payouts)
+      :change_in_value => style.money(fall.change)
+    })
+  })
 }
 
 pub fn render_years(
   history: History,
   benchmark: Benchmark?,
   year_end: YearEnd,
-  may_estimate: Bool,
-  in_thousands: Bool,
+  style: Style = Style {},
 ) -> Text {
-  var writer = start(csv.column_names<YearLine>(), may_estimate)
   exact = years.divide(history, year_end)
-  shown = if in_thousands { thousands.round_years(history, exact) } else { exact }
-  for row in shown.rows() {
-    line = YearLine {
-      year: row.year.map(year => "{year}") else "total",
-      from: history.date(row.from),
-      to: history.date(row.to),
-      opening_value: money(history.value(row.from), in_thousands),
-      investments: money(row.amounts.investments, in_thousands),
-      contributions: money(row.amounts.contributions, in_thousands),
-      payouts: money(row.amounts.payouts, in_thousands),
-      closing_value: money(history.value(row.to), in_thousands),
-      return_percent: wording.percent(row.fund_return, 2),
-      benchmark_percent: row.benchmark_return(history, benchmark)
-        .map(ratio => wording.percent(ratio, 2)),
-      depth_percent: depth_percent(row.left),
-      gain_needed_percent: row.gain_needed().map(gain => wording.percent(gain, 2)),
-      estimated: estimated(history, may_estimate),
-    }
+  shown = if style.amounts is :in_thousands { thousands.round_years(history, exact) } else { exact }
+  headings = YearColumn.all.map(column => "{column.name}")
+  write(history, style, headings, shown.rows(), (_, row) => {
+    YearColumn.all.map(column => match column {
+      :year => row.year.map(year => "{year}") else "total"
+      :from => "{history.date(row.from)}"
+      :to => "{history.date(row.to)}"
+      :opening_value => style.money(history.value(row.from))
+      :investments => style.money(row.amounts.investments)
+      :contributions => style.money(row.amounts.contributions)
+      :payouts => style.money(row.amounts.payouts)
+      :closing_value => style.money(history.value(row.to))
+      :return_percent => return_percent(row.fund_return)
+      :benchmark_percent =>
+        row.benchmark_return(history, benchmark).map(ratio => return_percent(ratio)) else ""
+      :depth_percent => depth_percent(row.left)
+      :gain_needed_percent => row.gain_needed().map(ratio => return_percent(ratio)) else ""
+    })
+  })
+}
 
-    writer.write_record(line) catch _ { panic("each field fits in a cell") }
+// Writes the headings and a line for each row, and ends each with the `estimated` column if there
+// is one. Like the chart's note, that's about the whole ledger up to the close, since one estimate
+// can move every later peak and rank.
+fn write<T>(
+  history: History,
+  style: Style,
+  headings: [Text],
+  rows: [T],
+  cells_for: fn(Size, T) -> List<Text>,
+) -> Text {
+  var writer = csv.Writer.for_programs(',', line_ending: :lf)
+  writer.write_row(style.with_estimated(headings, "estimated"))
+  answer = if history.fund.is_estimated { "yes" } else { "no" }
+  for at, row in rows {
+    writer.write_row(style.with_estimated(cells_for(at, row), answer))
   }
 
   writer.take_text()
 }
 
-// The `estimated` column is there only if estimates were allowed.
-fn start(names: [Text], may_estimate: Bool) -> csv.Writer {
-  var writer = csv.Writer.for_programs(',', line_ending: :lf)
-  columns = names.filter(name => may_estimate or name != "estimated")
-  writer.write_row(columns)
-  writer.use_header(columns)
-  writer
+fn Style.with_estimated(self, take cells: List<Text>, last: Str) -> List<Text> {
+  if @has_estimated_column { cells.push(last) }
+  cells
 }
 
-// Like the chart's note, it's about the whole ledger up to the close, since one estimate can move
-// every later peak and rank.
-fn estimated(history: History, may_estimate: Bool) -> Text? {
-  if not may_estimate { return none }
-  if history.fund.is_estimated { "yes" } else { "no" }
+fn Style.money(self, amount: Money) -> Text {
+  match @amounts {
+    :in_full => amount.text()
+    :in_thousands => "{thousands.nearest(amount)}"
+  }
 }
 
-fn money(amount: Money, in_thousands: Bool) -> Text {
-  if in_thousands { "{thousands.nearest(amount)}" } else { amount.text() }
-}
+fn return_percent(ratio: Ratio) -> Text { wording.percent(ratio, 2) }
 
 fn depth_percent(left: Ratio) -> Text { wording.percent(left, 2).trim_prefix("-") }

@@ -16,7 +16,8 @@ fn expect_listed(model: Market, may_estimate: Bool) {
     )
   }
 
-  expect render(model.history(), may_estimate, false).lines()[1..].join("\n") == expected.join("\n")
+  listed = render_episodes(model.history(), Style { has_estimated_column: may_estimate })
+  expect listed.lines()[1..].join("\n") == expected.join("\n")
 }
 
 test "every episode of a market is listed, the worst first" (
@@ -43,7 +44,7 @@ fn expect_years_listed(model: Market, month: Int, day: Int) {
       + "{percent_change(top, price).trim_prefix("-")},{percent_change(price, top)}"
   })
 
-  listed = render_years(model.history(), none, YearEnd { month, day }, false, false)
+  listed = render_years(model.history(), none, YearEnd { month, day })
   expect listed.lines()[1..].join("\n") == expected.join("\n")
 }
 
@@ -79,11 +80,13 @@ test "thousands change nothing but the money" (
   may_estimate: Bool,
 ) {
   end = YearEnd { month: 3, day: 31 }
+  in_full = Style { has_estimated_column: may_estimate }
+  in_thousands = Style { ..in_full, amounts: :in_thousands }
   for model in Market(first, second, rest).periods() {
     history = model.history()
-    expect without_money(render(history, may_estimate, true))
-      == without_money(render(history, may_estimate, false))
-    expect without_money(render_years(history, none, end, may_estimate, true))
-      == without_money(render_years(history, none, end, may_estimate, false))
+    expect without_money(render_episodes(history, in_thousands))
+      == without_money(render_episodes(history, in_full))
+    expect without_money(render_years(history, none, end, in_thousands))
+      == without_money(render_years(history, none, end, in_full))
   }
 }

@@ -38,6 +38,13 @@ Options is cli.Cli {
   out as "-o --out FILE"
 }
 
+fn Options.list_style(self) -> listing.Style {
+  listing.Style {
+    amounts: if @thousands { :in_thousands } else { :in_full },
+    has_estimated_column: @estimate,
+  }
+}
+
 data Failure { exit_code: u8, message: Text }
 
 const bad_data: u8 = 1
@@ -86,9 +93,9 @@ fn run(options: Options) {
   }
 
   output = if options.list and options.years is some(year_end) {
-    listing.render_years(history, supplied, year_end, options.estimate, options.thousands)
+    listing.render_years(history, supplied, year_end, options.list_style())
   } else if options.list {
-    listing.render(history, options.estimate, options.thousands)
+    listing.render_episodes(history, options.list_style())
   } else {
     chart.render(options.title, history, supplied, options.worst, options.years)
   }

@@ -46,7 +46,7 @@ fn expect_percentages(change: Int, notation: Notation) {
   supplied = benchmark.read(levels, history.fund.valuations)
   year_end = YearEnd { month: 12, day: 31 }
   lost = max(-change, 0)
-  by_year = grid.of_list(listing.render_years(history, supplied, year_end, false, false))
+  by_year = grid.of_list(listing.render_years(history, supplied, year_end))
   expect by_year.under(["year", "return_percent", "benchmark_percent", "depth_percent"]).last()
     == "total|{signed(change, 2, "-")}|{signed(change, 2, "-")}|{rounded(lost, 2)}"
 
@@ -63,7 +63,7 @@ fn expect_percentages(change: Int, notation: Notation) {
     == "Total|{signed(change, 1, "−")}%|{signed(change, 1, "−")}%|{depth}"
   if lost == 0 { return }
 
-  by_episode = grid.of_list(listing.render(history, false, false))
+  by_episode = grid.of_list(listing.render_episodes(history))
   expect by_episode.under(["depth_percent"]) == [rounded(lost, 2)]
   expect page.contains("unfinished, at {depth} from") and page.contains(">#1: {depth}<")
   expect page.contains(">Fund: {depth}, ") and page.contains(">Benchmark: {depth}, ")
