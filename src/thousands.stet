@@ -41,48 +41,64 @@ pub fn nearest(amount: Money) -> Int {
   if amount < 0 { -count } else { count }
 }
 
-// The three causes of a change in value are investments, contributions and payouts, in that order.
-// Payouts are negative here, so that the change is their plain sum.
-type Cause = Int where 0 <= it < 3
+type Cause = investments | contributions | payouts
 
-const investing: Cause = 0
+// A change in value, by its causes. Payouts are negative here, so that the change is the plain sum.
+// It's an array, since choosing among three fields made the search for trades a third slower.
+data Parts { by_cause: [Int; 3] }
+
+fn Parts.new(investments: Int, contributions: Int, payouts: Int) -> Parts {
+  Parts { by_cause: [investments, contributions, payouts] }
+}
+
+fn Parts.of(self, cause: Cause) -> Int { @by_cause[Int(cause)] }
+
+fn Parts.add(edit self, cause: Cause, amount: Int) { @by_cause[Int(cause)] += amount }
 
 // `exact` counts in cents, and `shown` in thousands.
-data Split { exact: [Int; 3], shown: [Int; 3] }
+data Split { exact: Parts, shown: Parts }
 
 // How far above the exact amount the shown one is, in cents.
-fn Split.excess(self, cause: Cause) -> Int { @shown[cause] * thousand - @exact[cause] }
+fn Split.excess(self, cause: Cause) -> Int { @shown.of(cause) * thousand - @exact.of(cause) }
 
-fn Split.change(self) -> Int { @shown[0] + @shown[1] + @shown[2] }
+fn Split.change(self) -> Int {
+  @shown.of(:investments) + @shown.of(:contributions) + @shown.of(:payouts)
+}
 
 spec fn Split.rounds(self, amounts: Bridge) -> Bool {
-  @exact[0] == amounts.investments.units
-    and @exact[1] == amounts.contributions.units
-    and @exact[2] == -amounts.payouts.units
+  @exact.of(:investments) == amounts.investments.units
+    and @exact.of(:contributions) == amounts.contributions.units
+    and @exact.of(:payouts) == -amounts.payouts.units
     and @is_close()
 }
 
 spec fn Split.is_close(self) -> Bool {
-  every cause in 0..3 {
-    -thousand < @shown[cause] * thousand - @exact[cause] < thousand
-  }
+  every cause: Cause { is_within_one(@shown.of(cause), @exact.of(cause)) }
+}
+
+spec fn is_within_one(thousands: Int, cents: Int) -> Bool {
+  -thousand < thousands * thousand - cents < thousand
+}
+
+spec fn sum_of_parts(parts: Parts) -> Int {
+  parts.of(:investments) + parts.of(:contributions) + parts.of(:payouts)
 }
 
 // Rounds the causes so that they come to `change`, which is in thousands. An amount that's already
 // whole never moves, so payments can't show up as a gain or a loss.
 fn Split.new(exact: Bridge, change: Int) -> Split {
-  proved require adds_up(exact) and -thousand < change * thousand - exact.change.units < thousand
-  claim result.rounds(exact) and result.shown[0] + result.shown[1] + result.shown[2] == change
+  proved require adds_up(exact) and is_within_one(change, exact.change.units)
+  claim result.rounds(exact) and sum_of_parts(result.shown) == change
 
-  causes = [exact.investments, exact.contributions, -exact.payouts]
+  Bridge { investments, contributions, payouts, .. } = exact
   var split = Split {
-    exact: [causes[0].units, causes[1].units, causes[2].units],
-    shown: [nearest(causes[0]), nearest(causes[1]), nearest(causes[2])],
+    exact: Parts(investments.units, contributions.units, -payouts.units),
+    shown: Parts(nearest(investments), nearest(contributions), nearest(-payouts)),
   }
 
   while split.change() != change {
     step = if split.change() < change { 1 } else { -1 }
-    split.shown[split.furthest_behind(step)] += step
+    split.shown.add(split.furthest_behind(step), step)
   }
 
   split
@@ -90,8 +106,8 @@ fn Split.new(exact: Bridge, change: Int) -> Split {
 
 // The cause whose shown amount falls shortest in this direction. The first wins a tie.
 fn Split.furthest_behind(self, direction: Int) -> Cause {
-  var found: Cause = 0
-  for cause in 1..3 {
+  var found = Cause.investments
+  for cause in Cause.all {
     if @excess(cause) * direction < @excess(found) * direction { found = cause }
   }
 
@@ -100,9 +116,9 @@ fn Split.furthest_behind(self, direction: Int) -> Cause {
 
 fn Split.bridge(self) -> Bridge {
   Bridge {
-    investments: Money.units(@shown[0] * thousand),
-    contributions: Money.units(@shown[1] * thousand),
-    payouts: Money.units(-@shown[2] * thousand),
+    investments: Money.units(@shown.of(:investments) * thousand),
+    contributions: Money.units(@shown.of(:contributions) * thousand),
+    payouts: Money.units(-@shown.of(:payouts) * thousand),
     change: Money.units(@change() * thousand),
   }
 }
@@ -177,15 +193,15 @@ proof fn changes_join(history: History, rows: [Row], from: Int, to: Int) {
 }
 
 fn total(splits: [Split]) -> Split {
-  claim result.shown[0] == splits.sum(split => split.shown[0])
-  claim result.shown[1] == splits.sum(split => split.shown[1])
-  claim result.shown[2] == splits.sum(split => split.shown[2])
+  claim result.shown.of(:investments) == splits.sum(split => split.shown.of(:investments))
+  claim result.shown.of(:contributions) == splits.sum(split => split.shown.of(:contributions))
+  claim result.shown.of(:payouts) == splits.sum(split => split.shown.of(:payouts))
 
-  var sum = Split { exact: [0; 3], shown: [0; 3] }
+  var sum = Split { exact: Parts(0, 0, 0), shown: Parts(0, 0, 0) }
   for split in splits {
-    for cause in 0..3 {
-      sum.exact[cause] += split.exact[cause]
-      sum.shown[cause] += split.shown[cause]
+    for cause in Cause.all {
+      sum.exact.add(cause, split.exact.of(cause))
+      sum.shown.add(cause, split.shown.of(cause))
     }
   }
 
@@ -196,13 +212,18 @@ fn total(splits: [Split]) -> Split {
 data Trade { down: Cause, up: Cause }
 
 const trades: List<Trade> = [
-  Trade { down: 0, up: 1 },
-  Trade { down: 0, up: 2 },
-  Trade { down: 1, up: 0 },
-  Trade { down: 1, up: 2 },
-  Trade { down: 2, up: 0 },
-  Trade { down: 2, up: 1 },
+  Trade { down: :investments, up: :contributions },
+  Trade { down: :investments, up: :payouts },
+  Trade { down: :contributions, up: :investments },
+  Trade { down: :contributions, up: :payouts },
+  Trade { down: :payouts, up: :investments },
+  Trade { down: :payouts, up: :contributions },
 ]
+
+fn Trade.third_cause(self) -> Cause {
+  Cause.all.first_where(cause => cause != @down and cause != @up)
+    else panic("a trade has only two of the three")
+}
 
 // The wider this is, the nearer to their exact amounts the trade leaves the two causes.
 fn Split.gap(self, trade: Trade) -> Int { @excess(trade.down) - @excess(trade.up) }
@@ -214,21 +235,20 @@ fn Split.allows(self, trade: Trade) -> Bool { @excess(trade.down) > 0 and @exces
 fn Split.needs(self, trade: Trade) -> Bool {
   is_over = @excess(trade.down) >= thousand
   is_under = @excess(trade.up) <= -thousand
-  (is_over and (@excess(trade.up) < 0 or trade.down == investing))
-    or (is_under and (@excess(trade.down) > 0 or trade.up == investing))
+  (is_over and (@excess(trade.up) < 0 or trade.down is :investments))
+    or (is_under and (@excess(trade.down) > 0 or trade.up is :investments))
 }
 
 fn Split.apply(edit self, trade: Trade) {
-  @shown[trade.down] -= 1
-  @shown[trade.up] += 1
+  @shown.add(trade.down, -1)
+  @shown.add(trade.up, 1)
 }
 
 // They round the same amounts to the same change, and are no less close.
 spec fn are_alternatives(splits: [Split], others: [Split]) -> Bool {
   splits.size == others.size and every at, split in splits {
     split.exact == others[at].exact
-      and split.shown[0] + split.shown[1] + split.shown[2]
-        == others[at].shown[0] + others[at].shown[1] + others[at].shown[2]
+      and sum_of_parts(split.shown) == sum_of_parts(others[at].shown)
       and (split.is_close() or not others[at].is_close())
   }
 }
@@ -247,7 +267,7 @@ fn improve_total(edit splits: List<Split>) -> Bool {
     }
 
     // Two years may be able to do it between them, by way of the third cause.
-    third = 3 - trade.down - trade.up
+    third = trade.third_cause()
     first = Trade { down: trade.down, up: third }
     second = Trade { down: third, up: trade.up }
     if best_year(splits, first) is some(one) and best_year(splits, second) is some(other) {
@@ -266,7 +286,7 @@ fn best_year(splits: [Split], trade: Trade) -> Size? {
 
   var best: Size? = none, widest = 0
   for at, split in splits {
-    if split.allows(trade) and split.gap(trade) > widest {
+    if split.gap(trade) > widest and split.allows(trade) {
       best = at
       widest = split.gap(trade)
     }
