@@ -5,11 +5,16 @@ import ./ledger { Money }
 import ./valuation { Bridge }
 import ./years { Row, Table }
 
-const thousand = 100_000  // In cents.
+const thousand = Money(1000).units
+
+// The claims have their own count of the cents in a thousand, so that a slip in the code's can't
+// change them too.
+const claimed_thousand = 100_000
 
 // It's a whole number of thousands, and less than a thousand from the exact amount.
 spec fn is_rounded(shown: Money, exact: Money) -> Bool {
-  shown.units % 100_000 == 0 and -100_000 < shown.units - exact.units < 100_000
+  shown.units % claimed_thousand == 0
+    and -claimed_thousand < shown.units - exact.units < claimed_thousand
 }
 
 spec fn adds_up(amounts: Bridge) -> Bool {
@@ -34,8 +39,9 @@ spec fn invents_nothing(shown: Bridge, exact: Bridge) -> Bool {
 
 // Counts in thousands. Halves go away from zero.
 pub fn nearest(amount: Money) -> Int {
-  claim if amount >= 0 { -50_000 < result * 100_000 - amount.units <= 50_000 }
-  claim if amount < 0 { -50_000 <= result * 100_000 - amount.units < 50_000 }
+  spec excess = result * claimed_thousand - amount.units
+  claim if amount >= 0 { -claimed_thousand < 2 * excess <= claimed_thousand }
+  claim if amount < 0 { -claimed_thousand <= 2 * excess < claimed_thousand }
 
   count = (amount.units.abs() + thousand / 2) / thousand
   if amount < 0 { -count } else { count }
@@ -77,7 +83,7 @@ spec fn Split.is_close(self) -> Bool {
 }
 
 spec fn is_within_one(thousands: Int, cents: Int) -> Bool {
-  -thousand < thousands * thousand - cents < thousand
+  -claimed_thousand < thousands * claimed_thousand - cents < claimed_thousand
 }
 
 spec fn sum_of_parts(parts: Parts) -> Int {
@@ -127,7 +133,7 @@ fn Split.bridge(self) -> Bridge {
 pub fn round_fall(exact: Bridge) -> Bridge {
   proved require adds_up(exact)
   claim adds_up(result) and are_rounded(result, exact) and invents_nothing(result, exact)
-  claim result.change.units == nearest(exact.change) * 100_000
+  claim result.change.units == nearest(exact.change) * claimed_thousand
 
   Split(exact, nearest(exact.change)).bridge()
 }
@@ -137,7 +143,9 @@ fn rounded_change(history: History, row: Row) -> Int {
   nearest(history.value(row.to)) - nearest(history.value(row.from))
 }
 
-spec fn in_whole_thousands(value: Money) -> Int { (value.units + 50_000) / 100_000 * 100_000 }
+spec fn in_whole_thousands(value: Money) -> Int {
+  (value.units + claimed_thousand / 2) / claimed_thousand * claimed_thousand
+}
 
 // The row's amounts lead from its opening value to its closing one, as those are listed.
 spec fn reconciles(history: History, row: Row) -> Bool {
