@@ -1,8 +1,9 @@
 // The table that splits each of the worst falls into investment losses and payments.
 import ./chart_table { Cell, Heading, Line, ends_at, starts_at }
 import ./history { History }
+import ./scale { Scale }
 import ./svg { Block, Font }
-import ./wording { Scale }
+import ./wording
 import ./worst { Ranked }
 
 table Column    | heading: Heading {
@@ -30,7 +31,7 @@ pub fn draw(history: History, worst: [Ranked]) -> Block {
 }
 
 fn scale_for(history: History, worst: [Ranked]) -> Scale {
-  wording.scale_for(worst.flat_map(ranked => history.fall(ranked.episode).amounts()))
+  Scale(worst.flat_map(ranked => history.fall(ranked.episode).amounts()))
 }
 
 fn Column.font(self, ranked: Ranked) -> Font {

@@ -23,7 +23,7 @@ test "all the rows share a unit" {
 fn expect_drawn(model: Market, count: worst.Count) {
   page = chart.render("", model.history(), none, count)
   panel = picture.panel(page, "What moved the value, from each peak to its low")
-  scale = wording.scale_for(model.worst(count).flat_map(episode => model.fall(episode).amounts()))
+  scale = Scale(model.worst(count).flat_map(episode => model.fall(episode).amounts()))
   var expected = List<Text>()
   for at, episode in model.worst(count) {
     rank = "#{at + 1}"

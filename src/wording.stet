@@ -1,7 +1,6 @@
-// Puts dates, depths, money and lengths of time into short words.
+// Puts dates, depths and lengths of time into short words.
 import big { Integer }
 import time { Date }
-import ./ledger { Money }
 import ./ratio { Ratio }
 
 const month_names = [
@@ -11,48 +10,6 @@ const month_names = [
 pub fn month_and_year(day: Date) -> Text { "{month_names[day.month - 1]} {day.year}" }
 
 pub fn date(day: Date) -> Text { "{day.day} {month_and_year(day)}" }
-
-table Unit | size: Int         | suffix: Str {
-  one      | 1                 | ""
-  thousand | 1000              | "k"
-  million  | 1_000_000         | "m"
-  billion  | 1_000_000_000     | "bn"
-  trillion | 1_000_000_000_000 | "tn"
-}
-
-// How all the amounts in a table are written. With no suffix they're exact, whatever the places.
-pub type Scale { unit: Unit, places: Places }
-
-type Places = Int where 1 <= it <= 3
-
-// The largest amount may run to four digits, and has at least five with its decimals, so that the
-// smaller ones keep some of theirs.
-pub fn scale_for(amounts: [Money]) -> Scale {
-  unit = Unit.all.first_where(unit => are_under(amounts, 10_000 * unit.size)) else Unit.trillion
-  if are_under(amounts, 100 * unit.size) { return Scale { unit, places: 3 } }
-  Scale { unit, places: if are_under(amounts, 1000 * unit.size) { 2 } else { 1 } }
-}
-
-fn are_under(amounts: [Money], limit: Int) -> Bool {
-  amounts.all(each => each.abs() < Money(limit))
-}
-
-// Leaves out the sign.
-pub fn Scale.amount(self, money: Money) -> Text {
-  if money == 0 { return "0" }
-  if @unit is :one { return money.abs().text().with_commas() }
-  per_unit = Int(10).pow(@places)
-  step = Money(@unit.size / per_unit).units
-  steps = (money.abs().units + step / 2) / step
-  "{(steps / per_unit).with_commas()}.{(steps % per_unit).zero_pad(@places)}{@unit.suffix}"
-}
-
-// An amount that's too small to show at this scale has no sign.
-pub fn Scale.change(self, money: Money) -> Text {
-  words = @amount(money)
-  if money == 0 or words == "0.{"0".repeat(@places)}{@unit.suffix}" { return words }
-  if money < 0 { "−{words}" } else { "+{words}" }
-}
 
 // The depth of a fall that left this share of its peak. It takes no float, since one can't tell
 // which side of a half the fall was on.

@@ -3,9 +3,10 @@ import ./benchmark { Benchmark }
 import ./chart_table { Cell, Heading, Line, ends_at, starts_at }
 import ./history { History }
 import ./ledger { Money }
+import ./scale { Scale }
 import ./svg { Block, Font }
 import ./valuation { Bridge }
-import ./wording { Scale }
+import ./wording
 import ./years { Row, YearEnd }
 
 table Column    | heading: Heading {
@@ -25,7 +26,7 @@ table Column    | heading: Heading {
 
 pub fn draw(history: History, benchmark: Benchmark?, year_end: YearEnd) -> Block {
   rows = years.divide(history, year_end).rows()
-  scale = wording.scale_for(rows.flat_map(row => amounts_shown(history, row)))
+  scale = Scale(rows.flat_map(row => amounts_shown(history, row)))
   columns = Column.all.filter(column => column is not :benchmark or benchmark is not none)
   lines = rows.map(row => {
     is_total = row.year is none

@@ -15,7 +15,7 @@ fn percent_change(from: Int, to: Int) -> Text {
 
 fn expect_drawn(model: Market, month: Int, day: Int) {
   expected = model.years(month, day)
-  scale = wording.scale_for(expected.flat_map(year => {
+  scale = Scale(expected.flat_map(year => {
     moved = model.bridge(year.from, year.to)
     [Money(model.value(year.from)), Money(model.value(year.to))] + moved.amounts()[..3]
   }))
