@@ -1,9 +1,9 @@
 import ./fund
 import ./history { History }
 import ./ledger { Money }
+import ./percent { Percent }
 import ./samples { daily_fund, date, history_of, january }
 import ./track
-import ./wording
 
 // The levels are for the days from 1 January 2020, with 0 for a day that has no quote.
 fn daily(levels: [Int]) -> Text {
@@ -255,7 +255,7 @@ test "the last valuation can look three days ahead too" {
 fn return_to(day: Int, quotes: Str) -> Text? {
   levels = quotes.words().map(quote => "2020-01-{quote}\n").join("")
   benchmark = read("date,level\n{levels}", valued_on([10, 12, 31]))
-  benchmark.return_between(january(10), january(day)).map(ratio => wording.percent(ratio, 2))
+  benchmark.return_between(january(10), january(day)).map(ratio => Percent(ratio, 2).with_sign("-"))
 }
 
 test "a return is between the levels that its two valuations use" {
@@ -276,5 +276,5 @@ test "there's no return if a level is missing, or both valuations use one quote"
 
 test "levels of any size have a return" {
   expect return_to(31, "10,1e308 31,5e-324") == "-100.00"
-  expect return_to(31, "10,1e-300 31,1e300") is some(percent) and percent.size > 600
+  expect return_to(31, "10,1e-300 31,1e300") is some(digits) and digits.size > 600
 }

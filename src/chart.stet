@@ -4,6 +4,7 @@ import ./benchmark { Benchmark }
 import ./depth_panel
 import ./falls_table
 import ./history { History }
+import ./percent
 import ./recovery_panel
 import ./svg { Block, Font }
 import ./wording
@@ -54,7 +55,7 @@ fn summary(history: History) -> Text {
   latest = episodes.last() else return "{dates}. The investments never fell below a peak."
   count = episodes.size.with_noun("episode", "episodes")
   if latest.recovery is not none { return "{dates}. {count}, and none is unfinished." }
-  depth = wording.depth(history.left(history.last()))
+  depth = percent.of_depth(history.left(history.last()))
   peak = wording.date(history.date(latest.peak))
   "{dates}. {count}. The latest is unfinished, at {depth} from the peak of {peak}."
 }

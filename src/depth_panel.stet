@@ -4,6 +4,7 @@ import ./axes { Axis }
 import ./episodes { Episode }
 import ./history { History }
 import ./lanes { Extent }
+import ./percent
 import ./plot { Plot }
 import ./svg { Block, Font, Pen, Point }
 import ./wording
@@ -98,7 +99,7 @@ fn episode_area(frame: Plot, history: History, episode: Episode, color: Str) -> 
 fn label_for(ranked: Ranked, history: History, calendar: Axis) -> Label {
   episode = ranked.episode
   remark = if episode.low < history.opening { " (low came earlier)" } else { "" }
-  name = "#{ranked.rank}: {wording.depth(history.left(episode.low))}{remark}"
+  name = "#{ranked.rank}: {percent.of_depth(history.left(episode.low))}{remark}"
   outcome = wording.outcome(history.days_to_recover(episode))
   bar = Extent {
     left: calendar.place(axes.day(history.date(history.start(episode))), svg.left, svg.right),

@@ -1,6 +1,7 @@
 // The table that splits each of the worst falls into investment losses and payments.
 import ./chart_table { Cell, Heading, Line, ends_at, starts_at }
 import ./history { History }
+import ./percent
 import ./scale { Scale }
 import ./svg { Block, Font }
 import ./wording
@@ -48,7 +49,7 @@ fn Column.cell(self, history: History, ranked: Ranked, scale: Scale) -> Text {
     :low => wording.date(history.date(episode.low))
     :regained =>
       episode.recovery.map(recovery => wording.date(history.date(recovery))) else "not yet"
-    :depth => wording.depth(history.left(episode.low))
+    :depth => percent.of_depth(history.left(episode.low))
     :investments => scale.change(fall.investments)
     :payouts => scale.change(-fall.payouts)
     :contributions => scale.change(fall.contributions)

@@ -3,10 +3,10 @@ import csv
 import ./benchmark { Benchmark }
 import ./history { History }
 import ./ledger { Money }
+import ./percent { Percent }
 import ./ranking
 import ./ratio { Ratio }
 import ./thousands
-import ./wording
 import ./years { YearEnd }
 
 // How amounts of money are written.
@@ -121,6 +121,6 @@ fn Style.money(self, amount: Money) -> Text {
   }
 }
 
-fn return_percent(ratio: Ratio) -> Text { wording.percent(ratio, 2) }
+fn return_percent(ratio: Ratio) -> Text { Percent(ratio, 2).with_sign("-") }
 
-fn depth_percent(left: Ratio) -> Text { wording.percent(left, 2).trim_prefix("-") }
+fn depth_percent(left: Ratio) -> Text { Percent(left, 2).without_sign() }

@@ -5,6 +5,7 @@ import ./axes
 import ./benchmark { Benchmark, Comparison }
 import ./history { History }
 import ./lanes
+import ./percent
 import ./plot { Plot }
 import ./svg { Block, Font, Pen, Point }
 import ./track { Track }
@@ -95,7 +96,7 @@ fn Course.unfinished_tag(self, frame: Plot) -> Html {
 }
 
 fn Course.key(self, y: F64) -> Html {
-  fund = "Fund: {wording.depth(@fund.left)}, {wording.outcome(@fund.days_to_recover)}"
+  fund = "Fund: {percent.of_depth(@fund.left)}, {wording.outcome(@fund.days_to_recover)}"
   Html.join([
     svg.text(svg.left, y, "{@name} from {wording.date(@start)}", @font()),
     key_entry(svg.left + 170.0, y, @pen(), fund),
@@ -122,7 +123,7 @@ fn describe(comparison: Comparison, start: Date) -> Text {
 
   days = comparison.track.days_to_recover
   outcome = if days is none { "not recovered by {until}" } else { wording.outcome(days) }
-  "Benchmark{since}: {wording.depth(comparison.track.left)}, {outcome}"
+  "Benchmark{since}: {percent.of_depth(comparison.track.left)}, {outcome}"
 }
 
 fn key_entry(x: F64, y: F64, pen: Pen, words: Str) -> Html {

@@ -3,6 +3,7 @@ import ./benchmark { Benchmark }
 import ./chart_table { Cell, Heading, Line, ends_at, starts_at }
 import ./history { History }
 import ./ledger { Money }
+import ./percent
 import ./scale { Scale }
 import ./svg { Block, Font }
 import ./valuation { Bridge }
@@ -55,10 +56,10 @@ fn Column.cell(self, history: History, benchmark: Benchmark?, row: Row, scale: S
     :contributions => scale.change(row.amounts.contributions)
     :payouts => scale.change(-row.amounts.payouts)
     :closing => scale.amount(history.value(row.to))
-    :fund_return => wording.growth(row.fund_return)
+    :fund_return => percent.of_return(row.fund_return)
     :benchmark =>
-      row.benchmark_return(history, benchmark).map(ratio => wording.growth(ratio)) else "no data"
-    :depth => if row.left.is_below_one() { wording.depth(row.left) } else { "0.0%" }
-    :gain_needed => row.gain_needed().map(gain => wording.growth(gain)) else "n/a"
+      row.benchmark_return(history, benchmark).map(ratio => percent.of_return(ratio)) else "no data"
+    :depth => if row.left.is_below_one() { percent.of_depth(row.left) } else { "0.0%" }
+    :gain_needed => row.gain_needed().map(gain => percent.of_return(gain)) else "n/a"
   }
 }

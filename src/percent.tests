@@ -1,12 +1,43 @@
-// A fund and its benchmark make the same move, and each percentage in the chart and the lists is
-// compared with one that's worked out in whole numbers.
 import ./benchmark
 import ./chart
 import ./grid
 import ./ledger { Money }
 import ./listing
-import ./samples { history_of }
+import ./samples { fraction, history_of }
 import ./years { YearEnd }
+
+fn depth_after_losing(lost: Int, whole: Int) -> Text { of_depth(fraction(whole - lost, whole)) }
+
+test depth_after_losing {
+  34_949, 100_000 => "−34.9%"
+  315, 10_000     => "−3.2%"
+  1, 10_000       => "under 0.1%"
+}
+
+test "a percentage is rounded once, and never to minus zero" {
+  (part, whole, expected) = each(
+    (126, 100, "26.00"),
+    (0, 7, "-100.00"),
+    (99_999, 100_000, "0.00"),
+    (99_995, 100_000, "-0.01"),
+    (101_005, 100_000, "1.01"),
+    (1_000_000_000_000_000_000, 1, "99999999999999999900.00"),
+  )
+
+  expect Percent(fraction(part, whole), 2).with_sign("-") == expected
+}
+
+fn return_of(part: Int, whole: Int) -> Text { of_return(fraction(part, whole)) }
+
+test return_of {
+  0, 1              => "−100.0%"
+  9996, 10_000      => "0.0%"
+  1_009_994, 10_000 => "9999.9%"
+  1_009_995, 10_000 => "over 9999%"
+}
+
+// From here on, a fund and its benchmark make the same move, and each percentage in the chart and
+// the lists is compared with one that's worked out in whole numbers.
 
 // In cents. It's so large that a float can't tell a cent more or less.
 const start = 100_000_000_000_000_000
