@@ -1,6 +1,7 @@
 // Chooses round ticks for the axes, and maps data to positions on the page.
 import time { Date }
-import ./wording
+import ./date_words
+import ./time_words
 
 pub data Tick { value: F64, label: Text }
 
@@ -57,10 +58,10 @@ pub fn calendar(first: Date, last: Date) -> Axis {
 // Returns none unless this date, `offset` days along an axis of `days`, has a tick.
 fn calendar_label(date: Date, offset: Int, days: Int) -> Text? {
   if days <= 90 {
-    if offset % round_step(days, 9) == 0 { return wording.date(date) }
+    if offset % round_step(days, 9) == 0 { return date_words.full(date) }
   } else if days <= 4 * 365 {
     months = if days <= 365 { 1 } else if days <= 2 * 365 { 3 } else { 6 }
-    if date.day == 1 and (date.month - 1) % months == 0 { return wording.month_and_year(date) }
+    if date.day == 1 and (date.month - 1) % months == 0 { return date_words.month_and_year(date) }
   } else if date.day == 1 and date.month == 1 and date.year % round_step(days / 365, 15) == 0 {
     return "{date.year}"
   }
@@ -68,10 +69,10 @@ fn calendar_label(date: Date, offset: Int, days: Int) -> Text? {
   none
 }
 
-table Unit | days: F64              | singular: Str | plural: Str {
-  day      | 1.0                    | "day"         | "days"
-  month    | wording.days_per_month | "month"       | "months"
-  year     | wording.days_per_year  | "year"        | "years"
+table Unit | days: F64                 | singular: Str | plural: Str {
+  day      | 1.0                       | "day"         | "days"
+  month    | time_words.days_per_month | "month"       | "months"
+  year     | time_words.days_per_year  | "year"        | "years"
 }
 
 // Counts days from a peak, up to a round time that's at least `days`.

@@ -1,13 +1,13 @@
 // Puts the whole picture together.
 import markup
 import ./benchmark { Benchmark }
+import ./date_words
 import ./depth_panel
 import ./falls_table
 import ./history { History }
 import ./percent
 import ./recovery_panel
 import ./svg { Block, Font }
-import ./wording
 import ./worst
 import ./years { YearEnd }
 import ./years_table
@@ -49,14 +49,14 @@ fn header(title: Str, history: History) -> Block {
 }
 
 fn summary(history: History) -> Text {
-  opening = wording.date(history.date(history.opening))
-  dates = "{opening} to {wording.date(history.date(history.last()))}"
+  opening = date_words.full(history.date(history.opening))
+  dates = "{opening} to {date_words.full(history.date(history.last()))}"
   episodes = history.episodes()
   latest = episodes.last() else return "{dates}. The investments never fell below a peak."
   count = episodes.size.with_noun("episode", "episodes")
   if latest.recovery is not none { return "{dates}. {count}, and none is unfinished." }
   depth = percent.of_depth(history.left(history.last()))
-  peak = wording.date(history.date(latest.peak))
+  peak = date_words.full(history.date(latest.peak))
   "{dates}. {count}. The latest is unfinished, at {depth} from the peak of {peak}."
 }
 

@@ -7,7 +7,7 @@ import ./lanes { Extent }
 import ./percent
 import ./plot { Plot }
 import ./svg { Block, Font, Pen, Point }
-import ./wording
+import ./time_words
 import ./worst { Ranked }
 
 const loss_color = "#7d8fa3"
@@ -100,7 +100,7 @@ fn label_for(ranked: Ranked, history: History, calendar: Axis) -> Label {
   episode = ranked.episode
   remark = if episode.low < history.opening { " (low came earlier)" } else { "" }
   name = "#{ranked.rank}: {percent.of_depth(history.left(episode.low))}{remark}"
-  outcome = wording.outcome(history.days_to_recover(episode))
+  outcome = time_words.outcome(history.days_to_recover(episode))
   bar = Extent {
     left: calendar.place(axes.day(history.date(history.start(episode))), svg.left, svg.right),
     right: calendar.place(axes.day(history.date(history.end(episode))), svg.left, svg.right),

@@ -88,7 +88,7 @@ fn Drawn.expect_labels(self) {
     is_earlier = episode.low < @model.opening
     expect texts.map(text => text.words) == [
       "#{at + 1}: {market.depth_words(episode.depth)}{if is_earlier { " (low came earlier)" } else { "" }}",
-      wording.outcome(@model.days_to_recover(episode)),
+      time_words.outcome(@model.days_to_recover(episode)),
     ]
 
     bar = only(@panel.all("polyline").filter(line => line.stroke == color)).spots

@@ -1,10 +1,10 @@
 // The table that splits each of the worst falls into investment losses and payments.
 import ./chart_table { Cell, Heading, Line, ends_at, starts_at }
+import ./date_words
 import ./history { History }
 import ./percent
 import ./scale { Scale }
 import ./svg { Block, Font }
-import ./wording
 import ./worst { Ranked }
 
 table Column    | heading: Heading {
@@ -45,10 +45,10 @@ fn Column.cell(self, history: History, ranked: Ranked, scale: Scale) -> Text {
   fall = history.fall(episode)
   match self {
     :rank => "#{ranked.rank}"
-    :peak => wording.date(history.date(episode.peak))
-    :low => wording.date(history.date(episode.low))
+    :peak => date_words.full(history.date(episode.peak))
+    :low => date_words.full(history.date(episode.low))
     :regained =>
-      episode.recovery.map(recovery => wording.date(history.date(recovery))) else "not yet"
+      episode.recovery.map(recovery => date_words.full(history.date(recovery))) else "not yet"
     :depth => percent.of_depth(history.left(episode.low))
     :investments => scale.change(fall.investments)
     :payouts => scale.change(-fall.payouts)

@@ -31,11 +31,12 @@ fn expect_drawn(model: Market, count: worst.Count) {
     expect panel.text(rank).fill == label.fill
 
     fall = model.fall(episode)
-    regained = episode.recovery.map(recovery => wording.date(model.date(recovery))) else "not yet"
+    regained =
+      episode.recovery.map(recovery => date_words.full(model.date(recovery))) else "not yet"
     expected.push(
       ": {rank}, "  // The rank's heading is blank.
-        + "Peak: {wording.date(model.date(episode.peak))}, "
-        + "Low: {wording.date(model.date(episode.low))}, "
+        + "Peak: {date_words.full(model.date(episode.peak))}, "
+        + "Low: {date_words.full(model.date(episode.low))}, "
         + "Peak regained: {regained}, "
         + "Depth: {market.depth_words(episode.depth)}, "
         + "Investments: {scale.change(fall.investments)}, "

@@ -3,13 +3,14 @@ import markup
 import time { Date }
 import ./axes
 import ./benchmark { Benchmark, Comparison }
+import ./date_words
 import ./history { History }
 import ./lanes
 import ./percent
 import ./plot { Plot }
 import ./svg { Block, Font, Pen, Point }
+import ./time_words
 import ./track { Track }
-import ./wording
 import ./worst { Ranked }
 
 const row_height = 21.0
@@ -96,9 +97,9 @@ fn Course.unfinished_tag(self, frame: Plot) -> Html {
 }
 
 fn Course.key(self, y: F64) -> Html {
-  fund = "Fund: {percent.of_depth(@fund.left)}, {wording.outcome(@fund.days_to_recover)}"
+  fund = "Fund: {percent.of_depth(@fund.left)}, {time_words.outcome(@fund.days_to_recover)}"
   Html.join([
-    svg.text(svg.left, y, "{@name} from {wording.date(@start)}", @font()),
+    svg.text(svg.left, y, "{@name} from {date_words.full(@start)}", @font()),
     key_entry(svg.left + 170.0, y, @pen(), fund),
   ])
 }
@@ -115,14 +116,14 @@ fn Course.draw_benchmark(self, frame: Plot, y: F64) -> Html {
 
 // It gives the benchmark's own dates, since they may not be the fund's.
 fn describe(comparison: Comparison, start: Date) -> Text {
-  since = if comparison.from == start { "" } else { " from {wording.date(comparison.from)}" }
-  until = wording.date(comparison.to)
+  since = if comparison.from == start { "" } else { " from {date_words.full(comparison.from)}" }
+  until = date_words.full(comparison.to)
   if not comparison.track.has_fall() {
     return "Benchmark{since}: never below its start up to {until}"
   }
 
   days = comparison.track.days_to_recover
-  outcome = if days is none { "not recovered by {until}" } else { wording.outcome(days) }
+  outcome = if days is none { "not recovered by {until}" } else { time_words.outcome(days) }
   "Benchmark{since}: {percent.of_depth(comparison.track.left)}, {outcome}"
 }
 

@@ -31,7 +31,7 @@ fn fund_line(model: Market, episode: Episode) -> Line {
     readings.push(Reading { time: F64(model.days(episode.peak, at)), depth: depths[at] })
   }
 
-  outcome = wording.outcome(model.days_to_recover(episode))
+  outcome = time_words.outcome(model.days_to_recover(episode))
   words = "Fund: {market.depth_words(episode.depth)}, {outcome}"
   Line { readings, is_recovered: episode.recovery is not none, words }
 }
@@ -72,8 +72,8 @@ fn benchmark_line(model: Market, episode: Episode) -> Line {
   }
 
   name = "Benchmark"
-    + if start == episode.peak { "" } else { " from {wording.date(model.date(start))}" }
-  last_date = wording.date(model.date(until))
+    + if start == episode.peak { "" } else { " from {date_words.full(model.date(start))}" }
+  last_date = date_words.full(model.date(until))
   if deepest == 0.0 {
     return Line { words: "{name}: never below its start up to {last_date}" }
   }
@@ -85,7 +85,7 @@ fn benchmark_line(model: Market, episode: Episode) -> Line {
   Line {
     readings: readings.filter(reading => reading.time <= F64(days)),
     is_recovered: true,
-    words: "{fall}, {wording.outcome(days)}",
+    words: "{fall}, {time_words.outcome(days)}",
   }
 }
 
@@ -131,7 +131,7 @@ fn expect_drawn(model: Market, count: worst.Count) {
     name = "#{at + 1}"
     color = first_panel.text("{name}: ").fill
     row = panel.row(panel.text("{name} from"))
-    expect row[0].words == "{name} from {wording.date(model.date(episode.peak))}"
+    expect row[0].words == "{name} from {date_words.full(model.date(episode.peak))}"
     expect row[0].fill == color and row.size == if has_benchmark { 3 } else { 2 }
     expect row[1..].all(entry => panel.swatch("polyline", entry).stroke == color)
     fund = fund_line(model, episode)

@@ -1,13 +1,13 @@
 // The chart's table of scheme years.
 import ./benchmark { Benchmark }
 import ./chart_table { Cell, Heading, Line, ends_at, starts_at }
+import ./date_words
 import ./history { History }
 import ./ledger { Money }
 import ./percent
 import ./scale { Scale }
 import ./svg { Block, Font }
 import ./valuation { Bridge }
-import ./wording
 import ./years { Row, YearEnd }
 
 table Column    | heading: Heading {
@@ -49,8 +49,8 @@ fn amounts_shown(history: History, row: Row) -> List<Money> {
 fn Column.cell(self, history: History, benchmark: Benchmark?, row: Row, scale: Scale) -> Text {
   match self {
     :year => row.year.map(year => "{year}") else "Total"
-    :from => wording.date(history.date(row.from))
-    :to => wording.date(history.date(row.to))
+    :from => date_words.full(history.date(row.from))
+    :to => date_words.full(history.date(row.to))
     :opening => scale.amount(history.value(row.from))
     :investments => scale.change(row.amounts.investments)
     :contributions => scale.change(row.amounts.contributions)

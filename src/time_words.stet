@@ -1,13 +1,4 @@
-// Puts dates and lengths of time into short words.
-import time { Date }
-
-const month_names = [
-  "Jan", "Feb", "Mar", "Apr", "May", "Jun", "Jul", "Aug", "Sep", "Oct", "Nov", "Dec",
-]
-
-pub fn month_and_year(day: Date) -> Text { "{month_names[day.month - 1]} {day.year}" }
-
-pub fn date(day: Date) -> Text { "{day.day} {month_and_year(day)}" }
+// Puts lengths of time into short words.
 
 pub const days_per_year = 365.25
 pub const days_per_month = days_per_year / 12.0
