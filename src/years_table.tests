@@ -26,7 +26,8 @@ fn expect_drawn(model: Market, month: Int, day: Int) {
     price = model.price(year.to)
     top = model.top_price(year.to)
     "Year: {year.name.map(number => "{number}") else "Total"}, "
-      + "From: {date_words.full(model.date(year.from))}, To: {date_words.full(model.date(year.to))}, "
+      + "From: {date_words.full(model.date(year.from))}, "
+      + "To: {date_words.full(model.date(year.to))}, "
       + "Opening value: {scale.amount(Money(model.value(year.from)))}, "
       + "Investments: {scale.change(moved.investments)}, "
       + "Contributions: {scale.change(moved.contributions)}, "
