@@ -30,29 +30,29 @@
     recovery uses is part of the episode, even if it's dated just after.
 
 ## Other rules
-- An amount is from 0 to 10^16, with at most two decimals, and so are the totals paid in and out.
-  It's written in full, so `5.000` and `1.2E+11` are refused.
-- Payments on one date are added up, but two values or two benchmark levels for a date are refused.
-- Payments before the first valuation are refused, even with `--estimate`, and so are those after
-  the last, unless `--from` or `--to` is given: `--years` alone isn't enough. Those on the first
-  valuation's date are taken to be in its value already.
-- A second value for a date after the close is ignored. Rows before the opening have to be sound,
-  and an estimate among them marks the answer as estimated, since it can move a peak.
-- A gain on an empty fund is refused, and so is a loss of more than there was.
-- A gain or a loss isn't estimated for a period that starts or ends with the fund empty, and a total
-  loss is never estimated. Those ledgers are refused until the payments' dates have values.
-- A refusal for payments of over a quarter names the first such date, and the first line that moves
-  money on it. If the period is also refused for a reason above, that reason is given instead.
-- After a total loss the index stays at zero, whatever is paid in later.
+These are the ones that neither SPEC.md nor README.md gives.
+
+**The files**
+- An amount is from 0 to 10^16, with at most two decimals. It's written in full, so `5.000` and
+  `1.2E+11` are refused.
 - Headings can be in any order or case, and other columns are ignored. A needed one can't repeat.
+- Payments on the first valuation's date are taken to be in its value already. Those after the last
+  valuation are ignored if `--from` or `--to` is given.
+- Rows before a period's opening have to be sound, and an estimate among them marks the answer as
+  estimated, since it can move a peak.
+- A refusal for payments of over a quarter names the first such date, and the first line that moves
+  money on it. If that estimate is also refused for another reason, that reason is given instead.
 - A row that's hidden in a quoted cell is blamed before any other row's mistake, even if the cell is
-  never closed. Spaces around its date are ignored, but a date in quotes of its own doesn't count.
+  never closed. Spaces around its date are ignored.
+- A benchmark's level counts exactly as it's written, however many digits it has. It may have an
+  exponent, but one that's beyond a float's range, such as `1e999` or `1e-999`, is refused.
+- A benchmark is refused if it has two levels for a date, or if the fund's valuations, up to the
+  close, use fewer than two of its rows.
+- `--out` never overwrites an input.
+
+**Episodes, and the benchmark beside them**
 - If the index stays level at a peak, the episode starts on the last of those dates. The date that
   ends one episode can be the peak of the next.
-- The worst episode is the deepest. The earlier wins a tie, both between episodes and between lows.
-  Only an exact tie counts, even if two depths are shown alike.
-- The benchmark's depth comes only from the fund's episode, from its peak to its recovery, or else
-  the close. It's measured from the level at the fund's peak, and not from its own.
 - If the benchmark's level for a peak has another date, earlier or later, the chart names it. Its
   times still run from the fund's peak, to the first valuation that uses each level.
 - The benchmark's recovery is its first return to its starting level after it first reached that
@@ -62,13 +62,11 @@
 - Above its starting level the benchmark is drawn on the waterline. If it never went below that
   level in the episode it has no line, and the key says "never below its start". An episode that it
   doesn't cover says "no data".
-- A benchmark is refused unless the fund's valuations, up to the close, use at least two of its rows.
+
+**The chart**
 - A period with no episodes gets the first panel alone, and the table of years if it's asked for.
 - An episode whose low came before the opening has no dot in the first panel.
-- Every percentage in the chart and the lists is rounded from the exact figure, with halves going
-  away from zero. In the chart, a depth below 0.05% reads "under 0.1%".
-- A benchmark's level counts exactly as it's written, however many digits it has. It may have an
-  exponent, but one that's beyond a float's range, such as `1e999` or `1e-999`, is refused.
+- A depth below 0.05% reads "under 0.1%".
 - The chart's table of years has a benchmark column only if there's a benchmark. It says "no data"
   or "n/a" where the list is empty, and "over 9999%" for a figure that's too wide.
 - In the chart, a table's unit is the smallest of 1, k, m, bn and tn that keeps its amounts under
@@ -76,13 +74,14 @@
   amount, ignoring signs, is under 100 of the unit, two if it's under 1,000, or else one.
 - Each of those amounts is rounded by itself, with halves going away from zero, so a row can be out
   in its last digit. An exact zero reads `0`, and an amount that rounds to zero has no sign.
-- With `--thousands`, an episode's change in value goes to the nearest thousand, with halves going
-  away from zero. A year's is the difference between its two rounded values, so the two lists can
-  differ by 1 over the same dates.
+
+**Lists in thousands**
+- An episode's change in value goes to the nearest thousand, with halves going away from zero. A
+  year's is the difference between its two rounded values, so the two lists can differ by 1 over the
+  same dates.
 - Investments, contributions and payouts go to their nearest thousands if the row then adds up.
   Otherwise those nearest to a half go the other way: on a tie, investments first, then
   contributions.
 - A year's amounts also go the other way, in pairs, if the total would be out by a thousand or more.
   The year that this leaves nearest is chosen, and the earliest on a tie. So a year can read
   differently in another period's list.
-- `--out` never overwrites an input.

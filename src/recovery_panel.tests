@@ -36,7 +36,7 @@ fn fund_line(model: Market, episode: Episode) -> Line {
   Line { readings, is_recovered: episode.recovery is not none, words }
 }
 
-// Follows the benchmark's rules in NOTES.md, a quote at a time.
+// Follows the benchmark's rules in README.md and NOTES.md, a quote at a time.
 fn benchmark_line(model: Market, episode: Episode) -> Line {
   no_data = Line { words: "Benchmark: no data for these dates" }
   quotes = quoted(model)
