@@ -31,8 +31,4 @@ proof fn estimates_agree(days: [Day], from: Int, to: Int, interval: Interval) {
   prove every at in from + 1..to {
     is_within_quarter(days, from, at) == interval.is_within_quarter(at - from - 1)
   }
-
-  prove every at in 0..interval.between.size {
-    is_within_quarter(days, from, from + 1 + at) == interval.is_within_quarter(at)
-  }
 }
