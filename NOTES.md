@@ -55,10 +55,10 @@ These are the ones that neither SPEC.md nor README.md gives.
   ends one episode can be the peak of the next.
 - If the benchmark's level for a peak has another date, earlier or later, the chart names it. Its
   times still run from the fund's peak, to the first valuation that uses each level.
-- The benchmark's recovery is its first return to its starting level after it first reached that
-  depth, and may come after the fund's. But if it goes strictly deeper before recovering, its line
-  stops at the fund's recovery, and the key says "not recovered by" the date of the level used
-  there.
+- The benchmark's recovery is its first return to its starting level after it first reached its low
+  in the episode, and may come after the fund's. But if it goes strictly deeper before recovering,
+  its line stops at the fund's recovery, and the key says "not recovered by" the date of the level
+  used there.
 - Above its starting level the benchmark is drawn on the waterline. If it never went below that
   level in the episode it has no line, and the key says "never below its start". An episode that it
   doesn't cover says "no data".
