@@ -18,14 +18,15 @@ pub data Line { cells: List<Cell>, rule_color: Text = svg.faint }
 const header_y = 54.0
 const row_height = 26.0
 
-pub fn draw(title: Str, headings: [Heading], lines: [Line]) -> Block {
+pub fn draw<T>(title: Str, headings: [Heading], rows: [T], line_for: fn(T) -> Line) -> Block {
   var parts: List<Html> = [plot.heading(title)]
   for heading in headings {
     parts.push(heading.write(header_y, heading.words, Font { color: svg.muted }))
   }
 
   var y = header_y
-  for line in lines {
+  for row in rows {
+    line = line_for(row)
     parts.push(svg.line(svg.left, y + 8.0, svg.right, y + 8.0, Pen { color: line.rule_color }))
     y += row_height
     for at, cell in line.cells { parts.push(headings[at].write(y, cell.words, cell.font)) }

@@ -21,14 +21,14 @@ table Column    | heading: Heading {
 
 pub fn draw(history: History, worst: [Ranked]) -> Block {
   scale = scale_for(history, worst)
-  lines = worst.map(ranked => Line {
-    cells: Column.all.map(column => {
-      Cell { words: column.cell(history, ranked, scale), font: column.font(ranked) }
-    }),
-  })
-
   headings = Column.all.map(column => column.heading)
-  chart_table.draw("What moved the value, from each peak to its low", headings, lines)
+  chart_table.draw("What moved the value, from each peak to its low", headings, worst, ranked => {
+    cells = Column.all.map(column => {
+      Cell { words: column.cell(history, ranked, scale), font: column.font(ranked) }
+    })
+
+    Line { cells }
+  })
 }
 
 fn scale_for(history: History, worst: [Ranked]) -> Scale {

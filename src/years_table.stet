@@ -29,7 +29,8 @@ pub fn draw(history: History, benchmark: Benchmark?, year_end: YearEnd) -> Block
   rows = years.divide(history, year_end).rows()
   scale = Scale(rows.flat_map(row => amounts_shown(history, row)))
   columns = Column.all.filter(column => column is not :benchmark or benchmark is not none)
-  lines = rows.map(row => {
+  headings = columns.map(column => column.heading)
+  chart_table.draw("Scheme year by scheme year", headings, rows, row => {
     is_total = row.year is none
     cells = columns.map(column => {
       Cell { words: column.cell(history, benchmark, row, scale), font: Font { is_bold: is_total } }
@@ -37,8 +38,6 @@ pub fn draw(history: History, benchmark: Benchmark?, year_end: YearEnd) -> Block
 
     Line { cells, rule_color: if is_total { svg.muted } else { svg.faint } }
   })
-
-  chart_table.draw("Scheme year by scheme year", columns.map(column => column.heading), lines)
 }
 
 fn amounts_shown(history: History, row: Row) -> List<Money> {
